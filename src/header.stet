@@ -1,0 +1,85 @@
+// The header holds the commit record, which leads to everything else in the file. Replacing it is
+// what commits a change.
+//
+// There are two copies, and one is synced before the other is touched, so a crash can tear only
+// one. A commit writes both. If commits took turns between them, damage to the newer would bring
+// back the commit before it, along with whatever had been deleted since.
+import io
+import xxh
+import ./page { Damaged, page_size }
+
+const primary_at = 0
+const backup_at = page_size
+
+// A copy is the magic, the record's size as a u16, the record, zeros, and a checksum of all that.
+const magic = "dossiers v1\n"
+const record_at = magic.size + 2
+const checksum_at = page_size - 8
+const max_record_size = checksum_at - record_at
+
+fn encode(record: [u8]) -> List<u8> {
+  require record.size <= max_record_size
+  claim result.size == page_size
+
+  var contents = List.filled(page_size, u8(0))
+  contents[..magic.size].copy_from(magic)
+  contents.store_le16(magic.size, u16(record.size))
+  contents[record_at..record_at + record.size].copy_from(record)
+  contents.store_le64(checksum_at, xxh.xxh64(contents[..checksum_at]))
+  contents
+}
+
+// Returns the record in one copy, or none if that copy is torn or damaged.
+fn read_copy(file: io.File, at: Int) -> List<u8>? {
+  contents = try file.read_exact(at, page_size)
+  if not contents.starts_with(magic) { return none }
+  if contents.load_le64(checksum_at) != xxh.xxh64(contents[..checksum_at]) { return none }
+
+  size = Int(contents.load_le16(magic.size))
+  if size > max_record_size { return none }
+  copy contents[record_at..record_at + size]
+}
+
+// Makes a file that has only its headers. It appears whole or not at all, and replaces nothing.
+pub fn create_file(path: Path, record: [u8]) { io.save_new(path, encode(record) + encode(record)) }
+
+// Returns the record of the last commit.
+pub fn last_record(file: io.File) -> List<u8> {
+  if read_copy(file, primary_at) is some(record) { return record }
+  read_copy(file, backup_at) else fail Damaged { problem: "it has no header, or isn't a store" }
+}
+
+pub fn publish(file: io.File, record: [u8]) {
+  // The pages that the record leads to are synced first, and then each copy is in turn.
+  claim before io.File.write_at(_, _, _) {
+    io.File.sync.calls.size == io.File.write_at.calls.size + 1
+  }
+
+  claim if succeeds { io.File.write_at.calls.size == 2 }
+  claim if succeeds {
+    after io.File.write_at(_, _, _) returned _ { io.File.sync returned _ }
+  }
+
+  file.sync()
+  write_copy(file, backup_at, record)
+  write_copy(file, primary_at, record)  // Readers prefer this one, so here the commit happens.
+}
+
+// Returns the record of the last commit, once both copies have it on the disk. A writer has to
+// start here, since a copy that was left behind leads to pages that the writer would reuse.
+pub fn recover(file: io.File) -> List<u8> {
+  // If the last writer was killed, the copy that we'd fall back on may only be in memory.
+  file.sync()
+  record = last_record(file)
+
+  // Never write over the only copy of the record. A primary that looks right is still written
+  // again, since bytes whose sync failed read back as if they were saved.
+  doubtful_at = if read_copy(file, backup_at) == record { primary_at } else { backup_at }
+  write_copy(file, doubtful_at, record)
+  record
+}
+
+fn write_copy(file: io.File, at: Int, record: [u8]) {
+  file.write_at(at, encode(record))
+  file.sync()
+}
