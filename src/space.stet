@@ -33,7 +33,7 @@ pub fn Space.new(committed: BitSet) -> Space {
   end = pages_needed(committed)
   var free = committed.complement(end)
   free.retain_all(BitSet.new().complement(header_pages).complement(end))
-  Space { committed, used: committed, end, free, search_from: 0 }
+  Space { committed: copy committed, used: copy committed, end, free, search_from: 0 }
 }
 
 // How many pages long a file has to be to hold these pages and the headers.

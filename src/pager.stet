@@ -1,0 +1,73 @@
+// Stores pages in the file. A page is never changed in place: its new contents go to a free page,
+// so the last commit stays whole until the header moves on from it.
+import bitset { BitSet }
+import io
+import ./header
+import ./page { Damaged, Link, header_pages, page_size }
+import ./space { Space }
+
+pub type Pager { pub readonly file: io.File, pub readonly space: Space }
+
+// Takes over a file whose last commit uses these pages, and cuts off what follows the last of them.
+pub fn Pager.new(take file: io.File, committed: BitSet) -> Pager {
+  claim before io.File.resize(_, size) {
+    size >= header_pages * page_size and every n: Int {
+      if committed.has(n) { (n + 1) * page_size <= size }
+    }
+  }
+
+  space = Space.new(committed)
+  needed = space.end * page_size
+  actual = file.size()
+  if actual < needed { fail Damaged { problem: "the file has been cut short" } }
+  if actual > needed { file.resize(needed) }
+  Pager { file, space }
+}
+
+// Returns none for a page of zeros, which becomes a hole. Any other page is written whole, so
+// nothing is left of what it held before.
+pub fn Pager.store(edit self, contents: [u8]) -> Link? {
+  require contents.size == page_size
+
+  // No write touches a header, a page of the last commit or a page that a pending change uses.
+  claim before io.File.write_at(_, at, written) {
+    written == contents
+      and at % page_size == 0
+      and at / page_size >= header_pages
+      and not (old @space).is_reserved(at / page_size)
+  }
+
+  claim if succeeds { (result is none) == contents.all(byte => byte == 0) }
+  claim if succeeds and result is none { identical(@space, old @space) }
+
+  if contents.all(byte => byte == 0) { return none }
+  number = @space.allocate()
+  @file.write_at(number * page_size, contents)
+  Link.to(number, contents)
+}
+
+pub fn Pager.release(edit self, link: Link?) {
+  some(Link { number, .. }) = link else return
+  if not @space.used.has(number) {
+    fail Damaged { problem: "page {number} is in use but marked as free" }
+  }
+
+  @space.release(number)
+}
+
+pub fn Pager.rewrite(edit self, link: Link?, contents: [u8]) -> Link? {
+  @release(link)
+  @store(contents)
+}
+
+pub fn Pager.commit(edit self, record: [u8]) {
+  // What the commit released becomes free only once the commit is on the disk.
+  claim if fails { identical(@space, old @space) }
+  claim if succeeds { header.publish returned _ }
+  claim if succeeds {
+    every n: Int { @space.committed.has(n) == (old @space).used.has(n) }
+  }
+
+  header.publish(@file, record)
+  @space = Space.new(@space.used)
+}
