@@ -1,0 +1,117 @@
+// A tree of index pages, whose leaves are data pages. Any subtree may be missing, and then it's a
+// hole. A change returns a new tree, and releases the pages of the old one that it replaced.
+import io
+import ./page { Damaged, Link, PageNumber, page_size }
+import ./pager { Pager }
+
+// A slot of an index page is a page's number and its checksum, or zeros for a hole. So an index
+// page with nothing below it is all zeros, and the pager turns it into a hole too.
+const slot_size = 16
+const fanout = page_size / slot_size
+
+// Seven levels reach every offset that an Int can name.
+pub const max_levels = 7
+pub type Levels = Int where 0 <= it <= max_levels
+pub type Offset = Int where it >= 0, "can't be negative"
+
+// With no levels of index, the root is a data page.
+pub data Tree { root: Link?, levels: Levels }
+
+// How many bytes a tree with this many levels holds.
+pub table capacity(levels: Levels) -> Offset {
+  0 => page_size
+  1 => page_size * fanout
+  2 => page_size * fanout.pow(2)
+  3 => page_size * fanout.pow(3)
+  4 => page_size * fanout.pow(4)
+  5 => page_size * fanout.pow(5)
+  6 => page_size * fanout.pow(6)
+  7 => Int.max_value()
+}
+
+// Fills `into` with the bytes from `at` on.
+pub fn Tree.read_into(self, file: io.File, at: Offset, edit into: [u8]) {
+  require into.size <= capacity(@levels) - at
+
+  root = @root else return into.fill(0)
+  contents = page.load(file, root)
+  if @levels == 0 { return into.copy_from(contents[at..at + into.size]) }
+
+  for piece in pieces(at, into.size, capacity(@levels - 1)) {
+    @child(contents, piece.slot).read_into(file, piece.at, edit into[piece.start..piece.end])
+  }
+}
+
+pub fn Tree.write(self, edit pager: Pager, at: Offset, data: [u8]) -> Tree {
+  require data.size <= capacity(@levels) - at
+
+  if data.is_empty() { return self }
+  if @levels == 0 and data.size == page_size { return @with_root_page(edit pager, data) }
+
+  var contents = page.load_or_zeros(pager.file, @root)
+  if @levels == 0 {
+    contents[at..at + data.size].copy_from(data)
+  } else {
+    for piece in pieces(at, data.size, capacity(@levels - 1)) {
+      child = @child(contents, piece.slot).write(edit pager, piece.at, data[piece.start..piece.end])
+      set_slot(edit contents, piece.slot, child.root)
+    }
+  }
+
+  @with_root_page(edit pager, contents)
+}
+
+// Visits each page as the link to it and its level, which is 0 for a data page.
+pub fn Tree.each_page<E>(self, file: io.File, visit: fn(Link, Levels) fails E | Damaged | io.Error)
+    fails E | Damaged | io.Error {
+  root = @root else return
+  visit(root, @levels)
+  if @levels == 0 { return }
+
+  contents = page.load(file, root)
+  for slot in 0..fanout { @child(contents, slot).each_page(file, visit) }
+}
+
+fn Tree.with_root_page(self, edit pager: Pager, contents: [u8]) -> Tree {
+  Tree { root: pager.rewrite(@root, contents), levels: @levels }
+}
+
+// `contents` is the tree's root page.
+fn Tree.child(self, contents: [u8], slot: Size) -> Tree {
+  Tree { root: get_slot(contents, slot), levels: @levels - 1 }
+}
+
+fn get_slot(contents: [u8], slot: Size) -> Link? {
+  saved = contents.load_le64(slot * slot_size)
+  if saved == 0 { return none }
+
+  number = PageNumber.of(saved) else fail Damaged { problem: "an index leads to page {saved}" }
+  Link { number, checksum: contents.load_le64(slot * slot_size + 8) }
+}
+
+fn set_slot(edit contents: [u8], slot: Size, link: Link?) {
+  contents.store_le64(slot * slot_size, if link is some(to) { u64(to.number) } else { 0 })
+  contents.store_le64(slot * slot_size + 8, link?.checksum else 0)
+}
+
+// The bytes `start..end` of a read or a write belong at `at` in the child that's in `slot`.
+data Piece { slot: Int, at: Int, start: Int, end: Int }
+
+// Divides the `size` bytes from `at` on among children that each hold `child_capacity`.
+fn pieces(at: Offset, size: Size, child_capacity: Offset) -> List<Piece> {
+  require child_capacity > 0
+  claim every piece in result {
+    piece.slot * child_capacity + piece.at == at + piece.start
+      and 0 <= piece.at < piece.at + piece.end - piece.start <= child_capacity
+  }
+
+  var found = List<Piece>(), start = 0
+  while start < size {
+    within = (at + start) % child_capacity
+    end = start + min(size - start, child_capacity - within)
+    found.push(Piece { slot: (at + start) / child_capacity, at: within, start, end })
+    start = end
+  }
+
+  found
+}
