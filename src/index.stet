@@ -61,6 +61,15 @@ pub fn Tree.write(self, edit pager: Pager, at: Offset, data: [u8]) -> Tree {
   @with_root_page(edit pager, contents)
 }
 
+// Puts the tree in the first slot of a new root.
+pub fn Tree.add_level(self, edit pager: Pager) -> Tree {
+  require @levels < max_levels
+
+  var contents = List.filled(page_size, u8(0))
+  set_slot(edit contents, 0, @root)
+  Tree { root: pager.store(contents), levels: @levels + 1 }
+}
+
 // Visits each page as the link to it and its level, which is 0 for a data page.
 pub fn Tree.each_page<E>(self, file: io.File, visit: fn(Link, Levels) fails E | Damaged | io.Error)
     fails E | Damaged | io.Error {

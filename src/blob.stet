@@ -1,0 +1,83 @@
+// A run of bytes of any length: a first page, and overflow pages under an index. Each dossier is a
+// blob, and so are the store's own records.
+//
+// Whatever lies past a blob's end, in its last page or in its index, is always zeros. So extending
+// a blob has nothing to clear.
+import io
+import ./index { Levels, Offset, Tree, capacity }
+import ./page { Damaged, Link, page_size }
+import ./pager { Pager }
+
+pub data Blob { size: Offset = 0, first_page: Link? = none, overflow_root: Link? = none }
+
+// How many levels of index a blob of this size has.
+pub fn levels_for(size: Offset) -> Levels {
+  // Only a blob that spills has an index, which reaches its last byte and has no level to spare.
+  claim (result == 0) == (size <= page_size)
+  claim size <= page_size + capacity(result)
+  claim if result > 1 { size > page_size + capacity(result - 1) }
+
+  if size <= page_size { return 0 }
+
+  var levels: Levels = 1
+  while capacity(levels) < size - page_size { levels += 1 }
+  levels
+}
+
+pub fn Blob.read(self, file: io.File, at: Offset, size: Size) -> List<u8> {
+  require size <= @size - at
+
+  var data = List.filled(size, u8(0))
+  split = bytes_in_first_page(at, size)
+  if split > 0 { @first().read_into(file, at, edit data[..split]) }
+  if split < size {
+    @overflow().read_into(file, at + split - page_size, edit data[split..])
+  }
+
+  data
+}
+
+// A write past the end leaves a hole before it. Writing nothing changes nothing.
+pub fn Blob.write(edit self, edit pager: Pager, at: Offset, data: [u8]) {
+  require data.size <= Int.max_value() - at
+
+  if data.is_empty() { return }
+  @extend(edit pager, max(@size, at + data.size))
+
+  split = bytes_in_first_page(at, data.size)
+  if split > 0 {
+    @first_page = @first().write(edit pager, at, data[..split]).root
+  }
+
+  if split < data.size {
+    @overflow_root = @overflow().write(edit pager, at + split - page_size, data[split..]).root
+  }
+}
+
+pub fn Blob.extend(edit self, edit pager: Pager, size: Offset) {
+  require size >= @size
+
+  var overflow = @overflow()
+  while overflow.levels < levels_for(size) { overflow = overflow.add_level(edit pager) }
+  @overflow_root = overflow.root
+  @size = size
+}
+
+// Visits each page as the link to it and its level, which is 0 for a data page.
+pub fn Blob.each_page<E>(
+  self,
+  file: io.File,
+  visit: fn(Link, Levels) fails E | Damaged | io.Error,
+) {
+  @first().each_page(file, visit)
+  @overflow().each_page(file, visit)
+}
+
+fn Blob.first(self) -> Tree { Tree { root: @first_page, levels: 0 } }
+
+// This tree's offset 0 is the first byte after the first page.
+fn Blob.overflow(self) -> Tree { Tree { root: @overflow_root, levels: levels_for(@size) } }
+
+fn bytes_in_first_page(at: Offset, size: Size) -> Size {
+  if at >= page_size { 0 } else { min(size, page_size - at) }
+}
