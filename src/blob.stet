@@ -50,7 +50,8 @@ pub fn Blob.write(edit self, edit pager: Pager, at: Offset, data: [u8]) {
   }
 
   if split < data.size {
-    @overflow_root = @overflow().write(edit pager, at + split - page_size, data[split..]).root
+    overflow = @overflow()
+    @overflow_root = overflow.write(edit pager, at + split - page_size, data[split..]).root
   }
 }
 
@@ -59,6 +60,17 @@ pub fn Blob.extend(edit self, edit pager: Pager, size: Offset) {
 
   var overflow = @overflow()
   while overflow.levels < levels_for(size) { overflow = overflow.add_level(edit pager) }
+  @overflow_root = overflow.root
+  @size = size
+}
+
+pub fn Blob.shorten(edit self, edit pager: Pager, size: Offset) {
+  require size <= @size
+
+  @first_page = @first().clear_from(edit pager, size).root
+
+  var overflow = @overflow().clear_from(edit pager, max(size - page_size, 0))
+  while overflow.levels > levels_for(size) { overflow = overflow.remove_level(edit pager) }
   @overflow_root = overflow.root
   @size = size
 }

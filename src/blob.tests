@@ -40,3 +40,42 @@ test "an extension reads as zeros and takes no pages" {
   expect blob.read(pager.file, 1, 2 * page_size).all(byte => byte == 0)
   expect pager.space.used.count() == 1
 }
+
+test "what was cut off doesn't come back, wherever the cut falls" {
+  var pager = empty_pager(), blob = Blob {}
+  size = 4 * page_size
+  blob.write(edit pager, 0, List.filled(size, u8(9)))
+
+  kept = each(0..4) * page_size + each(0, 1, page_size - 1)
+  blob.shorten(edit pager, kept)
+  expect blob.page_levels(pager).count(level => level == 0) == kept.ceil_div(page_size)
+
+  if each(true, false) { blob.extend(edit pager, size) } else { blob.write(edit pager, size, [1]) }
+  expect blob.read(pager.file, 0, size)
+    == List.filled(kept, u8(9)) + List.filled(size - kept, u8(0))
+}
+
+test "a page that's reused shows nothing of its last owner" {
+  var pager = empty_pager(), deleted = Blob {}, fresh = Blob {}
+  deleted.write(edit pager, 0, List.filled(page_size, u8(9)))
+  number = try deleted.first_page?.number
+  deleted.shorten(edit pager, 0)
+
+  fresh.write(edit pager, 100, [1])
+  fresh.extend(edit pager, page_size)
+  expect fresh.first_page?.number == number
+  expect fresh.read(pager.file, 0, page_size).filter(byte => byte != 0) == [1]
+}
+
+test "the index loses its levels as the blob shrinks" {
+  var pager = empty_pager(), blob = Blob {}
+  blob.write(edit pager, page_size, [1])
+  blob.write(edit pager, Int.max_value() - 1, [2])
+
+  blob.shorten(edit pager, page_size + 1)
+  expect blob.page_levels(pager) == [1, 0] and pager.space.used.count() == 2
+  expect blob.read(pager.file, page_size, 1) == [1]
+
+  blob.shorten(edit pager, page_size)
+  expect blob == Blob { size: page_size } and pager.space.used.is_empty()
+}

@@ -61,6 +61,30 @@ pub fn Tree.write(self, edit pager: Pager, at: Offset, data: [u8]) -> Tree {
   @with_root_page(edit pager, contents)
 }
 
+// Turns everything from `at` on into zeros, and releases the pages that lie wholly there.
+pub fn Tree.clear_from(self, edit pager: Pager, at: Offset) -> Tree {
+  if @root is none or at >= capacity(@levels) { return self }
+  if @levels == 0 and at == 0 {
+    pager.release(@root)
+    return Tree { root: none, levels: 0 }
+  }
+
+  var contents = page.load_or_zeros(pager.file, @root)
+  if @levels == 0 {
+    contents[at..].fill(0)
+  } else {
+    child_capacity = capacity(@levels - 1)
+    cut_slot = at / child_capacity
+    for slot in cut_slot..fanout {
+      kept = if slot == cut_slot { at % child_capacity } else { 0 }
+      child = @child(contents, slot).clear_from(edit pager, kept)
+      set_slot(edit contents, slot, child.root)
+    }
+  }
+
+  @with_root_page(edit pager, contents)
+}
+
 // Puts the tree in the first slot of a new root.
 pub fn Tree.add_level(self, edit pager: Pager) -> Tree {
   require @levels < max_levels
@@ -68,6 +92,15 @@ pub fn Tree.add_level(self, edit pager: Pager) -> Tree {
   var contents = List.filled(page_size, u8(0))
   set_slot(edit contents, 0, @root)
   Tree { root: pager.store(contents), levels: @levels + 1 }
+}
+
+// Undoes `add_level`. Every slot of the root but the first has to be a hole.
+pub fn Tree.remove_level(self, edit pager: Pager) -> Tree {
+  require @levels > 0
+
+  contents = page.load_or_zeros(pager.file, @root)
+  pager.release(@root)
+  @child(contents, 0)
 }
 
 // Visits each page as the link to it and its level, which is 0 for a data page.
