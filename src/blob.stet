@@ -37,6 +37,8 @@ pub fn Blob.read(self, file: io.File, at: Offset, size: Size) -> List<u8> {
   data
 }
 
+pub fn Blob.read_all(self, file: io.File) -> List<u8> { @read(file, 0, @size) }
+
 // A write past the end leaves a hole before it. Writing nothing changes nothing.
 pub fn Blob.write(edit self, edit pager: Pager, at: Offset, data: [u8]) {
   require data.size <= Int.max_value() - at
@@ -73,6 +75,11 @@ pub fn Blob.shorten(edit self, edit pager: Pager, size: Offset) {
   while overflow.levels > levels_for(size) { overflow = overflow.remove_level(edit pager) }
   @overflow_root = overflow.root
   @size = size
+}
+
+pub fn Blob.replace_all(edit self, edit pager: Pager, data: [u8]) {
+  @shorten(edit pager, 0)
+  @write(edit pager, 0, data)
 }
 
 // Visits each page as the link to it and its level, which is 0 for a data page.

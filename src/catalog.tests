@@ -1,0 +1,41 @@
+import system { FakeDisk }
+import ./helpers { empty_pager }
+
+with Fs, Disk, FileInfo, FileControl = FakeDisk.new()
+
+expect is_item_name("1987.12 Vase, Sèvres") and not is_item_name("") and not is_item_name("a\nb")
+
+fn item_name(n: Int) -> Item { "accession {n.zero_pad(4)}" }
+
+test "many items are found and listed in order, before and after a save" {
+  var pager = empty_pager()
+  var catalog = Catalog.load(pager.file, Blob {})
+  for n in reverse 0..600 { catalog.put(pager.file, item_name(n), Blob { size: n }) }
+
+  if each(true, false) {
+    catalog.save(edit pager)
+    catalog = Catalog.load(pager.file, catalog.blob)
+  }
+
+  for n in 0..600 {
+    expect catalog.find(pager.file, item_name(n)) == Blob { size: n }
+  }
+
+  expect catalog.find(pager.file, item_name(600)) is none
+  expect catalog.entries(pager.file).map(entry => Int(entry.1.size)) == List.filled_by(600, n => n)
+}
+
+test "a name may be longer than a page, and removing it gives every page back" {
+  var pager = empty_pager()
+  var catalog = Catalog.load(pager.file, Blob {})
+  name: Item = "x".repeat(10_000)
+  catalog.put(pager.file, name, Blob {})
+  catalog.save(edit pager)
+  expect catalog.find(pager.file, name) == Blob {}
+
+  catalog.remove(pager.file, name)
+  expect catalog.entries(pager.file).is_empty()
+
+  catalog.save(edit pager)
+  expect pager.space.used.is_empty()
+}
