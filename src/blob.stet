@@ -52,8 +52,7 @@ pub fn Blob.write(edit self, edit pager: Pager, at: Offset, data: [u8]) {
   }
 
   if split < data.size {
-    overflow = @overflow()
-    @overflow_root = overflow.write(edit pager, at + split - page_size, data[split..]).root
+    @overflow_root = @overflow().write(edit pager, at + split - page_size, data[split..]).root
   }
 }
 

@@ -19,14 +19,20 @@ pub data Tree { root: Link?, levels: Levels }
 
 // How many bytes a tree with this many levels holds.
 pub table capacity(levels: Levels) -> Offset {
-  0 => page_size
-  1 => page_size * fanout
-  2 => page_size * fanout.pow(2)
-  3 => page_size * fanout.pow(3)
-  4 => page_size * fanout.pow(4)
-  5 => page_size * fanout.pow(5)
-  6 => page_size * fanout.pow(6)
+  0 => 1 << 12
+  1 => 1 << 20
+  2 => 1 << 28
+  3 => 1 << 36
+  4 => 1 << 44
+  5 => 1 << 52
+  6 => 1 << 60
   7 => Int.max_value()
+}
+
+claim capacity(0) == page_size
+
+claim every levels in 1..=max_levels {
+  capacity(levels) == min(fanout * capacity(levels - 1), Int.max_value())
 }
 
 // Fills `into` with the bytes from `at` on.
