@@ -1,0 +1,141 @@
+// The engine's interface: a file of dossiers, which has one writer or any number of readers at a
+// time. The others wait for their turn.
+import bytes { Bytes }
+import io
+import shlex
+import ./blob { Blob }
+import ./catalog { Catalog, Item }
+import ./header
+import ./index { Offset }
+import ./page { Damaged }
+import ./page_map { PageMap }
+import ./pager { Pager }
+
+data CommitRecord { catalog: Blob = Blob {}, page_map: Blob = Blob {} }
+CommitRecord is Bytes { is_saved = true }
+
+fn CommitRecord.decode(saved: [u8]) -> CommitRecord {
+  bytes.try_decode<CommitRecord>(saved) else fail Damaged { problem: "its header can't be read" }
+}
+
+// A call that's refused changes nothing.
+pub type Refusal =
+  | missing(item: Text)
+  | exists(item: Text)
+  | would_grow(item: Text, size: Int)
+  | would_shrink(item: Text, size: Int)
+  | too_long
+
+pub Refusal is Shown {
+  fn text(self) -> Text {
+    match self {
+      :missing(item) => "there's no dossier for {shlex.quote(item)}"
+      :exists(item) => "there's already a dossier for {shlex.quote(item)}"
+      :would_grow(item, size) => "that wouldn't shorten {shlex.quote(item)}, whose size is {size}"
+      :would_shrink(item, size) => "that wouldn't extend {shlex.quote(item)}, whose size is {size}"
+      :too_long => "a dossier can't be longer than {Int.max_value()} bytes"
+    }
+  }
+}
+
+// Makes an empty store, unless something has that name already.
+pub fn initialize(path: Path) { header.create_file(path, bytes.encode(CommitRecord {})) }
+
+// What can be read: the last commit, with a writer's own changes since.
+pub data View { file: read io.File, catalog: read Catalog }
+
+// Reads the last commit, and never writes to the file.
+pub fn inspect<E>(path: Path, look: fn(View) fails E) {
+  file = io.open(path)
+  file.lock(shared: true)
+  record = CommitRecord.decode(header.last_record(file))
+  catalog = Catalog.load(file, record.catalog)
+  look(View { file, catalog })
+}
+
+pub fn View.dossier(self, item: Item) -> Blob {
+  @catalog.find(@file, item) else fail Refusal.missing(item)
+}
+
+// A writer. Dropping it discards the changes since its last commit.
+pub type Store {
+  pager: Pager,
+  catalog: Catalog,
+  page_map: PageMap,
+
+  // A change or a commit that fails partway leaves this set. The pages may then disagree with the
+  // catalog, so the store has to be dropped and opened again.
+  pub readonly is_half_changed: Bool = false,
+}
+
+// This also recovers from a crash, if there was one.
+pub fn Store.open(path: Path) -> Store {
+  // Pages are cut off or reused only under the lock, and once no older header leads to them.
+  claim before header.recover(_) { io.File.lock(shared: false) returned _ }
+  claim before Pager.new(_, _) { header.recover returned _ }
+
+  file = io.open_to_write(path, create: false)
+  file.lock()
+
+  // Whoever made the file may have been killed before its name was synced.
+  io.sync_parent(path)
+
+  record = CommitRecord.decode(header.recover(file))
+  catalog = Catalog.load(file, record.catalog)
+  page_map = PageMap.load(file, record.page_map)
+  committed = page_map.used_pages(file)
+  Store { pager: Pager.new(file, committed), catalog, page_map }
+}
+
+pub fn Store.view(self) -> View {
+  require not @is_half_changed
+
+  View { file: @pager.file, catalog: @catalog }
+}
+
+pub fn Store.create(edit self, item: Item) {
+  if @catalog.find(@pager.file, item) is not none { fail Refusal.exists(item) }
+  @catalog.put(@pager.file, item, Blob {})
+}
+
+pub fn Store.write(edit self, item: Item, at: Offset, data: [u8]) {
+  if data.size > Int.max_value() - at { fail Refusal.too_long }
+  @change(item, (edit dossier, edit pager) => dossier.write(edit pager, at, data))
+}
+
+pub fn Store.shorten(edit self, item: Item, size: Offset) {
+  current = @view().dossier(item).size
+  if size > current { fail Refusal.would_grow(item, current) }
+  @change(item, (edit dossier, edit pager) => dossier.shorten(edit pager, size))
+}
+
+pub fn Store.extend(edit self, item: Item, size: Offset) {
+  current = @view().dossier(item).size
+  if size < current { fail Refusal.would_shrink(item, current) }
+  @change(item, (edit dossier, edit pager) => dossier.extend(edit pager, size))
+}
+
+pub fn Store.delete(edit self, item: Item) {
+  @shorten(item, 0)
+  @catalog.remove(@pager.file, item)
+}
+
+// If this fails, the store has either all of the changes or none of them.
+pub fn Store.commit(edit self) {
+  require not @is_half_changed
+  claim if succeeds { header.publish returned _ }
+
+  @is_half_changed = true
+  @catalog.save(edit @pager)
+  @page_map.save(edit @pager)
+  @pager.commit(bytes.encode(CommitRecord { catalog: @catalog.blob, page_map: @page_map.blob }))
+  @is_half_changed = false
+}
+
+fn Store.change<E>(edit self, item: Item, apply: fn(edit Blob, edit Pager) fails E) {
+  var dossier = @view().dossier(item)
+  @is_half_changed = true
+  apply(edit dossier, edit @pager)
+  @catalog.put(@pager.file, item, dossier)
+  @is_half_changed = false
+}

@@ -1,0 +1,62 @@
+import system { FakeDisk }
+
+with Fs, Disk, FileInfo, FileControl = FakeDisk.new()
+
+fn store_with_vase() -> Store {
+  initialize("store")
+  var store = Store.open("store")
+  store.create("vase")
+  store.write("vase", 0, "Duke")
+  store.commit()
+  store
+}
+
+fn View.text_of(self, item: Item) -> Text { @dossier(item).read_all(@file).utf8_lossy() }
+
+test "a writer sees its own changes, and they vanish unless it commits" {
+  var store = store_with_vase()
+  store.write("vase", 0, "Earl")
+  store.create("urn")
+  expect store.view().text_of("vase") == "Earl"
+  _ = take store
+
+  inspect("store", view => {
+    expect view.text_of("vase") == "Duke"
+    expect view.dossier("urn") fails Refusal.missing("urn")
+  })
+}
+
+test "a dossier that's deleted and made again has none of its old contents" {
+  var store = store_with_vase()
+  store.delete("vase")
+  if each(true, false) { store.commit() }
+
+  store.create("vase")
+  store.write("vase", 3, "!")
+  expect store.view().text_of("vase") == "\0\0\0!"
+}
+
+test "a refusal changes nothing, and the writer can go on" {
+  var store = store_with_vase()
+  expect store.create("vase") fails Refusal.exists("vase")
+  expect store.write("urn", 0, "") fails Refusal.missing("urn")
+  expect store.delete("urn") fails Refusal.missing("urn")
+  expect store.shorten("vase", 5) fails Refusal.would_grow("vase", 4)
+  expect store.extend("vase", 3) fails Refusal.would_shrink("vase", 4)
+  expect store.write("vase", Int.max_value(), "x") fails Refusal.too_long
+
+  store.commit()
+  expect store.view().text_of("vase") == "Duke"
+}
+
+test "a write that fills the disk ends the writer, and spoils nothing" {
+  var store = store_with_vase()
+  size = io.read("store").size
+  Fs.free_bytes = 10_000
+  expect store.write("vase", 0, "x".repeat(50_000)) fails io.Error { reason: :full, .. }
+  expect store.is_half_changed
+  _ = take store
+
+  expect Store.open("store").view().text_of("vase") == "Duke"
+  expect io.read("store").size == size
+}
