@@ -55,6 +55,9 @@ pub fn Catalog.entries(self, file: io.File) -> List<(Text, Blob)> {
   found
 }
 
+// The blobs that the catalog itself is saved in.
+pub fn Catalog.own_blobs(self) -> List<Blob> { @directory.buckets.values() + [@blob] }
+
 pub fn Catalog.put(edit self, file: io.File, item: Item, dossier: Blob) {
   @change_bucket(file, item, (edit bucket) => bucket.dossiers[item] = dossier)
 }

@@ -42,15 +42,15 @@ pub Refusal is Shown {
 pub fn initialize(path: Path) { header.create_file(path, bytes.encode(CommitRecord {})) }
 
 // What can be read: the last commit, with a writer's own changes since.
-pub data View { file: read io.File, catalog: read Catalog }
+pub data View { file: read io.File, catalog: read Catalog, page_map: Blob }
 
 // Reads the last commit, and never writes to the file.
-pub fn inspect<E>(path: Path, look: fn(View) fails E) {
+pub fn inspect<T: Owned, E>(path: Path, look: fn(View) -> T fails E) -> T {
   file = io.open(path)
   file.lock(shared: true)
   record = CommitRecord.decode(header.last_record(file))
   catalog = Catalog.load(file, record.catalog)
-  look(View { file, catalog })
+  look(View { file, catalog, page_map: record.page_map })
 }
 
 pub fn View.dossier(self, item: Item) -> Blob {
@@ -90,7 +90,7 @@ pub fn Store.open(path: Path) -> Store {
 pub fn Store.view(self) -> View {
   require not @is_half_changed
 
-  View { file: @pager.file, catalog: @catalog }
+  View { file: @pager.file, catalog: @catalog, page_map: @page_map.blob }
 }
 
 pub fn Store.create(edit self, item: Item) {

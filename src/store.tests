@@ -1,4 +1,5 @@
 import system { FakeDisk }
+import ./audit
 
 with Fs, Disk, FileInfo, FileControl = FakeDisk.new()
 
@@ -59,4 +60,29 @@ test "a write that fills the disk ends the writer, and spoils nothing" {
 
   expect Store.open("store").view().text_of("vase") == "Duke"
   expect io.read("store").size == size
+}
+
+// These commit the mistakes that a faulty engine would make.
+test "an audit finds a page that's free too early" {
+  var store = store_with_vase()
+  store.pager.release(store.view().dossier("vase").first_page)
+  expect audit_after_commit(store) fails Damaged { problem: "a page in use is marked as free" }
+}
+
+test "an audit finds a page that has leaked" {
+  var store = store_with_vase()
+  store.catalog.remove(store.pager.file, "vase")
+  expect audit_after_commit(store) fails Damaged { problem: "an unused page isn't free" }
+}
+
+test "an audit finds a page that two dossiers share" {
+  var store = store_with_vase()
+  store.catalog.put(store.pager.file, "urn", store.view().dossier("vase"))
+  expect audit_after_commit(store) fails Damaged { problem: "page 2 has two owners" }
+}
+
+fn audit_after_commit(take store: Store) {
+  store.commit()
+  _ = take store
+  _ = audit.check_store("store")
 }

@@ -1,0 +1,61 @@
+// Checks a whole store, by reading every page that its last commit reaches.
+import bitset { BitSet }
+import io
+import ./blob { Blob }
+import ./page { Damaged, header_pages, page_size }
+import ./page_map { PageMap }
+import ./store
+
+pub data PageCounts { data_pages: Int = 0, index_pages: Int = 0 }
+
+pub data Report {
+  dossiers: Int,
+  pages: PageCounts,       // the dossiers' pages
+  bookkeeping_pages: Int,  // the headers, the catalog and the page map
+  free_pages: Int,
+}
+
+pub fn count_pages(file: io.File, blobs: [Blob]) -> PageCounts {
+  var counts = PageCounts {}
+  for blob in blobs {
+    blob.each_page(file, (_, level) => {
+      if level == 0 { counts.data_pages += 1 } else { counts.index_pages += 1 }
+    })
+  }
+
+  counts
+}
+
+// Fails unless each page that's reached is intact and has one owner, and all the others are free.
+pub fn check_store(path: Path) -> Report {
+  store.inspect(path, view => {
+    dossiers = view.catalog.entries(view.file).map(entry => entry.1)
+    reached = reach_once(view.file, dossiers + view.catalog.own_blobs() + [view.page_map])
+    marked = PageMap.load(view.file, view.page_map).used_pages(view.file)
+    if not marked.has_all(reached) { fail Damaged { problem: "a page in use is marked as free" } }
+    if not reached.has_all(marked) { fail Damaged { problem: "an unused page isn't free" } }
+
+    pages = count_pages(view.file, dossiers)
+    in_use = header_pages + reached.count()
+    Report {
+      dossiers: dossiers.size,
+      pages,
+      bookkeeping_pages: in_use - pages.data_pages - pages.index_pages,
+      free_pages: view.file.size().ceil_div(page_size) - in_use,
+    }
+  })
+}
+
+fn reach_once(file: io.File, blobs: [Blob]) -> BitSet {
+  var reached = BitSet.new()
+  for blob in blobs {
+    blob.each_page(file, (link, _) => {
+      _ = page.load(file, link)
+      if not reached.add(link.number) {
+        fail Damaged { problem: "page {link.number} has two owners" }
+      }
+    })
+  }
+
+  reached
+}

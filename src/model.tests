@@ -1,0 +1,216 @@
+// Compares the engine with a plain model that has no pages, over histories that include crashes.
+import io
+import random
+import system { FakeDisk }
+import ./audit
+import ./store { Refusal, Store, View }
+
+with Fs, Disk, FileInfo, FileControl = FakeDisk.new()
+
+// A dossier is its size and what's left of each write, oldest first. All other bytes are zeros.
+data Written { at: Int, bytes: List<u8> }
+data Dossier { size: Int = 0, writes: List<Written> = [] }
+
+fn Dossier.write(edit self, at: Int, bytes: [u8]) {
+  if bytes.is_empty() { return }
+  @writes.push(Written { at, bytes })
+  @size = max(@size, at + bytes.size)
+}
+
+fn Dossier.resize(edit self, size: Int) {
+  @size = size
+  for edit written in @writes { written.bytes.truncate(max(size - written.at, 0)) }
+}
+
+fn Dossier.between(self, start: Int, end: Int) -> List<u8> {
+  var found = List.filled(end - start, u8(0))
+  for written in @writes {
+    low = max(start, written.at)
+    high = min(end, written.at + written.bytes.size)
+    if low < high {
+      found[low - start..high - start].copy_from(written.bytes[low - written.at..high - written.at])
+    }
+  }
+
+  found
+}
+
+// A dossier needs a data page only where some write has left a byte.
+fn Dossier.data_pages(self) -> Int {
+  var touched = Set<Int>()
+  for written in @writes {
+    if written.bytes.is_empty() { continue }
+    for n in written.at / 4096..=(written.at + written.bytes.size - 1) / 4096 { touched.add(n) }
+  }
+
+  touched.size
+}
+
+// Dossiers are too long to read whole, so this reads around both ends and every write ever made.
+fn agrees(view: View, model: Map<Text, Dossier>) -> Bool {
+  entries = view.catalog.entries(view.file)
+  if entries.map(entry => entry.0) != model.keys().sorted() { return false }
+
+  for (name, actual) in entries {
+    expected = model[name]
+    if actual.size != expected.size { return false }
+    if audit.count_pages(view.file, [actual]).data_pages != expected.data_pages() { return false }
+
+    for at in expected.writes.map(written => written.at) + [0, expected.size] {
+      start = max(at - 5000, 0)
+      end = min(at + 14_000, expected.size)
+      if start >= end { continue }
+      if actual.read(view.file, start, end - start) != expected.between(start, end) { return false }
+    }
+  }
+
+  true
+}
+
+type Name = vase | urn
+
+// Offsets gather where a page ends or the index gains a level.
+table Landmark | at: Int {
+  start        | 0
+  first_page   | 4096
+  second_page  | 8192
+  one_level    | 4096 + (1 << 20)
+  two_levels   | 4096 + (1 << 28)
+  six_levels   | 4096 + (1 << 60)
+}
+
+table Nudge   | by: Int {
+  exact       | 0
+  just_before | -1
+  just_after  | 1
+  early       | -3000
+  late        | 700
+}
+
+table Length | size: Int {
+  one        | 1
+  short      | 90
+  page       | 4096
+  long       | 9000
+  empty      | 0
+}
+
+data Position { landmark: Landmark, nudge: Nudge }
+
+fn Position.at(self) -> Int { max(@landmark.at + @nudge.by, 0) }
+
+type Countdown = Int where 0 <= it <= 10
+
+type Step =
+  | write(Name, Position, Length)
+  | resize(Name, Position)
+  | delete(Name)
+  | commit
+  | kill
+  | lose_power_in_commit(after_changes: Countdown, seed: u8)
+
+type Model { committed: Map<Text, Dossier> = Map(), pending: Map<Text, Dossier> = Map() }
+
+fn create_if_missing(edit writer: Store, edit model: Model, name: Str) {
+  if model.pending.has(name) { return }
+  writer.create(name)
+  model.pending[name] = Dossier {}
+}
+
+// Takes one step in both, and returns the writer to go on with.
+fn take_step(take writer: Store, edit model: Model, step: Step, serial: Int) -> Store {
+  match step {
+    :write(item, position, length) => {
+      create_if_missing(edit writer, edit model, item.name)
+      bytes = List.filled_by(length.size, n => u8(1 + (n + 37 * serial) % 251))
+      writer.write(item.name, position.at(), bytes)
+      model.pending[item.name].write(position.at(), bytes)
+    }
+    :resize(item, position) => {
+      create_if_missing(edit writer, edit model, item.name)
+      edit dossier = model.pending[item.name]
+      size = position.at()
+      if size < dossier.size {
+        writer.shorten(item.name, size)
+      } else {
+        writer.extend(item.name, size)
+      }
+
+      dossier.resize(size)
+    }
+    :delete(item) => {
+      if model.pending.swap_remove(item.name) is not none { writer.delete(item.name) }
+      expect writer.delete(item.name) fails Refusal.missing(_)
+    }
+    :commit => {
+      writer.commit()
+      model.committed = model.pending
+    }
+    :kill => {
+      _ = take writer
+      return reopen(edit model)
+    }
+    :lose_power_in_commit(after_changes, seed) => {
+      is_done = commit_until_power_fails(writer, after_changes, seed)
+      if is_done or store.inspect("store", view => agrees(view, model.pending)) {
+        model.committed = model.pending
+      }
+
+      return reopen(edit model)
+    }
+  }
+
+  writer
+}
+
+// Returns whether the commit was reported as done.
+fn commit_until_power_fails(take writer: Store, after_changes: Int, seed: Int) -> Bool {
+  Disk.garbles_torn_writes = true
+  Disk.power_loss_after = after_changes
+  var is_done = true
+  writer.commit() catch io.Error(_) { is_done = false }
+  _ = take writer
+  Disk.restart(seed)
+  is_done
+}
+
+fn reopen(edit model: Model) -> Store {
+  expect audit.check_store("store").dossiers == model.committed.size
+  model.pending = model.committed
+  Store.open("store")
+}
+
+fn check_history(steps: [Step]) {
+  store.initialize("store")
+  var writer = Store.open("store"), model = Model {}
+  for serial, step in steps + [:commit, :kill] {
+    writer = take_step(writer, edit model, step, serial)
+    expect agrees(writer.view(), model.pending)
+  }
+}
+
+test "any history agrees with the model" (steps: List<Step>) { check_history(steps) }
+
+fn pick<T: Copy + Owned>(edit rng: random.Rng, choices: [T]) -> T {
+  choices[rng.below(choices.size)]
+}
+
+fn random_step(edit rng: random.Rng) -> Step {
+  item = pick(edit rng, Name.all)
+  position = Position { landmark: pick(edit rng, Landmark.all), nudge: pick(edit rng, Nudge.all) }
+  match rng.below(20) {
+    0..=9 => :write(item, position, pick(edit rng, Length.all))
+    10..=13 => :resize(item, position)
+    14 => :delete(item)
+    15..=16 => :commit
+    17 => :kill
+    else => :lose_power_in_commit(rng.below(11), u8(rng.below(256)))
+  }
+}
+
+// Generated histories are short, and seldom reuse a page more than once.
+test "long histories agree with the model" {
+  set_time_limit(120s)
+  var rng = random.new(each(0..10))
+  check_history(List.filled_by(300, _ => random_step(edit rng)))
+}
