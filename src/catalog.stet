@@ -7,7 +7,7 @@ import ./blob { Blob }
 import ./page { Damaged }
 import ./pager { Pager }
 
-pub type Item = Text where is_item_name(it), "can't be empty or have control characters"
+pub type Item = Text where is_item_name(it), "has to be printable, and not empty"
 
 fn is_item_name(name: Str) -> Bool {
   not name.is_empty() and not name.chars.any(char => char.is_unsafe_to_print())

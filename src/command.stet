@@ -1,0 +1,150 @@
+// What a registrar can ask for, and how each command uses the engine.
+import cli
+import codec
+import error
+import io
+import system
+import ./audit
+import ./blob { levels_for }
+import ./catalog { Item }
+import ./index { Offset }
+import ./store { Store, View }
+
+pub type Command =
+  | init  // make an empty store
+  | create(item: Item)  // start an empty dossier
+  | write(item: Item, offset: Offset, Source)  // write at any position
+  | read(item: Item, offset: Offset?, length: Offset?, Encoding)  // print all or part of a dossier
+  | shorten(item: Item, size: Offset)  // cut a dossier down to SIZE bytes
+  | extend(item: Item, size: Offset)  // add zeros to a dossier, up to SIZE bytes
+  | delete(item: Item)  // remove a dossier
+  | list  // print each dossier's size and item
+  | stat(item: Item)  // print a dossier's size and the pages that it takes
+  | check  // verify every page of the store
+
+pub Command is cli.Cli
+
+pub data Source {
+  text: cli.AnyText?,  // write this text
+  hex: Text?,          // write these bytes, given as two hex digits each
+  file: Text?,         // write this file, which is in the --files folder
+}
+  where Int(text is not none) + Int(hex is not none) + Int(file is not none) == 1,
+    "give one of --text, --hex and --file"
+
+pub data Encoding {
+  hex: Bool,  // print a line of hex digits, and not the bytes themselves
+}
+
+// The store, and the folder that `write --file` reads from.
+pub data Paths { store: Path, files: Path }
+
+// A dossier passes through memory in pieces of this size.
+const chunk_size = 1 << 20
+
+// Runs a command on an open store, and doesn't commit.
+pub fn perform(edit writer: Store, command: Command, paths: Paths) {
+  claim Store.commit never called
+
+  match command {
+    :create(item) => writer.create(item)
+    :write(item, offset, source) => write(edit writer, item, offset, source, paths)
+    :shorten(item, size) => writer.shorten(item, size)
+    :extend(item, size) => writer.extend(item, size)
+    :delete(item) => writer.delete(item)
+    :read(item, offset, length, encoding) => {
+      print_contents(writer.view(), item, offset, length, encoding)
+    }
+    :list => io.write_stdout(listing(writer.view()))
+    :stat(item) => io.write_stdout(statistics(writer.view(), item))
+    :init | :check => fail error.other("that command can't run while the store is open")
+  }
+}
+
+pub fn commit(edit writer: Store) {
+  claim if succeeds { Store.commit returned _ }
+
+  writer.commit() catch e {
+    Log.line("dossiers: the commit was interrupted, so the store has either all of it or none")
+    fail e
+  }
+}
+
+fn write(edit writer: Store, item: Item, offset: Offset, source: Source, paths: Paths) {
+  // Arguments come with any bytes that aren't UTF-8 escaped.
+  if source.text is some(text) {
+    writer.write(item, offset, system.raw_name_bytes(text.text()))
+  }
+
+  if source.file is some(name) {
+    write_file(edit writer, item, offset, source_path(name, paths))
+  }
+
+  if source.hex is some(digits) {
+    data = codec.from_hex(digits) else fail error.other("--hex takes pairs of hex digits")
+    writer.write(item, offset, data)
+  }
+}
+
+fn source_path(name: Str, paths: Paths) -> Path {
+  path = paths.files.resolve_inside(name) catch _ {
+    fail error.other("--file takes a relative path inside the --files folder")
+  }
+
+  // The store's free pages would carry deleted contents into a dossier.
+  if io.is_same_file(path, paths.store) { fail error.other("--file is the store itself") }
+  path
+}
+
+fn write_file(edit writer: Store, item: Item, offset: Offset, path: Path) {
+  var input = io.reader(path), at = offset
+  loop {
+    size = min(input.fill(chunk_size), chunk_size)
+    writer.write(item, at, input.buffered()[..size])
+    if size < chunk_size { return }
+
+    input.skip(size)
+    at += size
+  }
+}
+
+// Prints whatever part of the range lies inside the dossier.
+pub fn print_contents(
+  view: View,
+  item: Item,
+  offset: Offset?,
+  length: Offset?,
+  encoding: Encoding,
+) {
+  dossier = view.dossier(item)
+  var at = min(offset else 0, dossier.size)
+  end = at + min(length else dossier.size, dossier.size - at)
+  while at < end {
+    data = dossier.read(view.file, at, min(end - at, chunk_size))
+    if encoding.hex { io.write_stdout(codec.hex(data)) } else { io.write_stdout(data) }
+    at += data.size
+  }
+
+  if encoding.hex { io.write_stdout("\n") }
+}
+
+pub fn listing(view: View) -> Text {
+  var text = ""
+  for (name, dossier) in view.catalog.entries(view.file) { text.add("{dossier.size} {name}\n") }
+  text
+}
+
+pub fn statistics(view: View, item: Item) -> Text {
+  dossier = view.dossier(item)
+  pages = audit.count_pages(view.file, [dossier])
+  "size={dossier.size} index_levels={levels_for(dossier.size)} {describe_pages(pages)}\n"
+}
+
+pub fn describe_report(report: audit.Report) -> Text {
+  "ok dossiers={report.dossiers} {describe_pages(report.pages)} "
+    + "bookkeeping_pages={report.bookkeeping_pages} free_pages={report.free_pages}\n"
+}
+
+fn describe_pages(pages: audit.PageCounts) -> Text {
+  "data_pages={pages.data_pages} index_pages={pages.index_pages}"
+}

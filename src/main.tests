@@ -1,0 +1,106 @@
+// These tests run the real main on a simulated machine.
+import server/scenarios { CommandResult, run_command }
+
+// Runs a command that has to succeed, and returns what it prints.
+fn output(arguments: Str, input: Str = "") -> Text {
+  outcome = run_command("museum {arguments}", input: input)
+  expect outcome == CommandResult { stdout: outcome.stdout }
+  outcome.stdout
+}
+
+fn refused(message: Str) -> CommandResult {
+  CommandResult { exit_code: 1, stderr: "dossiers: {message}\n" }
+}
+
+const scan = "scan".repeat(1100)
+
+fn with_vase(scene: fn()) {
+  files = [("scans/deed", scan.bytes), ("empty", "".bytes)]
+  scenarios.run(main, autostart: false, files: files, () => {
+    for arguments in ["init", "create vase", "write vase 0 --text 'Duke of Alba'"] {
+      expect output(arguments) == ""
+    }
+
+    scene()
+  })
+}
+
+test "a dossier is written, shortened, extended and deleted" with scenarios {
+  with_vase(() => {
+    expect output("shorten vase 4") + output("extend vase 6") + output("write vase 7 --hex ff")
+      == ""
+    expect output("read vase --hex") == "44756b65000000ff\n"
+    expect output("create 'Sèvres urn'") + output("list") == "0 Sèvres urn\n8 vase\n"
+    expect output("delete vase") + output("list") == "0 Sèvres urn\n"
+    expect output("check").starts_with("ok dossiers=1 data_pages=0 index_pages=0 ")
+  })
+}
+
+test "a read stops at the end of the dossier" with scenarios {
+  with_vase(() => {
+    expect output("read vase") == "Duke of Alba"
+    expect output("read vase 5 2") == "of"
+    expect output("read vase 8") == "Alba"
+    expect output("read vase 8 9223372036854775807") == "Alba"
+    expect output("read vase 9223372036854775807 9223372036854775807") == ""
+  })
+}
+
+test "a write far past the end takes no data pages for the hole" with scenarios {
+  with_vase(() => {
+    expect output("write vase 9223372036854775806 --text !") == ""
+    expect output("stat vase")
+      == "size=9223372036854775807 index_levels=7 data_pages=2 index_pages=7\n"
+    expect output("read vase 9223372036854775804 --hex") == "000021\n"
+  })
+}
+
+test "a file is written from the current folder or the one that's named" with scenarios {
+  with_vase(() => {
+    expect output("write vase 4 {each("--file ./scans/deed", "--files scans --file deed")}") == ""
+    expect output("write vase 99999 --file empty") == ""
+    expect output("read vase") == "Duke" + scan
+  })
+}
+
+test "a command that's refused says why, and changes nothing" with scenarios {
+  with_vase(() => {
+    for (arguments, message) in [
+      ("create vase", "there's already a dossier for vase"),
+      ("read 'an urn'", "there's no dossier for 'an urn'"),
+      ("write urn 0 --file empty", "there's no dossier for urn"),
+      ("shorten vase 13", "that wouldn't shorten vase, whose size is 12"),
+      ("extend vase 11", "that wouldn't extend vase, whose size is 12"),
+      ("write vase 0 --hex f", "--hex takes pairs of hex digits"),
+      ("write vase 0 --file museum", "--file is the store itself"),
+      ("write vase 0 --file ../x", "--file takes a relative path inside the --files folder"),
+      (
+        "write vase 9223372036854775807 --text x",
+        "a dossier can't be longer than 9223372036854775807 bytes",
+      ),
+    ] {
+      expect run_command("museum {arguments}") == refused(message)
+    }
+
+    expect run_command("museum init").exit_code == 1
+    expect run_command("absent create vase") == refused(`"absent": no such file or folder`)
+    expect run_command("scans/deed create vase")
+      == refused("the store is damaged: it has no header, or isn't a store")
+    expect output("list") + output("read vase") == "12 vase\nDuke of Alba"
+  })
+}
+
+test "a wrong command line exits with 2" with scenarios {
+  with_vase(() => {
+    for arguments in [
+      "",
+      "create ''",
+      "shorten vase -1",
+      "extend vase 9223372036854775808",
+      "write vase 0",
+      "write vase 0 --text a --hex 00",
+    ] {
+      expect run_command("museum {arguments}").exit_code == 2
+    }
+  })
+}
