@@ -66,8 +66,12 @@ pub fn Catalog.remove(edit self, file: io.File, item: Item) {
   @change_bucket(file, item, (edit bucket) => _ = bucket.dossiers.swap_remove(item))
 }
 
+pub fn Catalog.has_changes(self) -> Bool { not @unsaved.is_empty() }
+
+pub fn Catalog.roll_back(edit self) { @unsaved.clear() }
+
 pub fn Catalog.save(edit self, edit pager: Pager) {
-  if @unsaved.is_empty() { return }
+  if not @has_changes() { return }
 
   for number, bucket in @unsaved {
     contents: List<u8> = if bucket.dossiers.is_empty() { [] } else { bytes.encode(bucket) }

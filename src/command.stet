@@ -21,6 +21,7 @@ pub type Command =
   | list  // print each dossier's size and item
   | stat(item: Item)  // print a dossier's size and the pages that it takes
   | check  // verify every page of the store
+  | session  // run commands from standard input, with `commit` and `rollback`
 
 pub Command is cli.Cli
 
@@ -57,7 +58,7 @@ pub fn perform(edit writer: Store, command: Command, paths: Paths) {
     }
     :list => io.write_stdout(listing(writer.view()))
     :stat(item) => io.write_stdout(statistics(writer.view(), item))
-    :init | :check => fail error.other("that command can't run while the store is open")
+    :init | :check | :session => fail error.other("that command can't run in a session")
   }
 }
 

@@ -3,6 +3,7 @@ import io
 import system
 import ./audit
 import ./command { Command, Paths }
+import ./session
 import ./store { Store }
 
 // Keeps a museum's provenance dossiers in one crash-safe file.
@@ -19,6 +20,7 @@ Options is cli.Cli {
 fn run(request: Command, paths: Paths) {
   match request {
     :init => store.initialize(paths.store)
+    :session => session.run(paths)
     :create(..) | :write(..) | :shorten(..) | :extend(..) | :delete(..) => {
       var writer = Store.open(paths.store)
       command.perform(edit writer, request, paths)

@@ -104,3 +104,49 @@ test "a wrong command line exits with 2" with scenarios {
     }
   })
 }
+
+test "a session commits several changes together, and can roll others back" with scenarios {
+  script = """
+    # The vase's first owner moves to a dossier of its own.
+    create urn
+    write urn 0 --text Duke
+
+    write vase 0 --text Lady
+    commit
+    delete urn
+    list
+    rollback
+    read urn --hex
+    """
+  with_vase(() => {
+    expect output("session", script) == "committed\n12 vase\n44756b65\n"
+    expect output("list") + output("read vase") == "4 urn\n12 vase\nLady of Alba"
+  })
+}
+
+test "a session that ends with changes pending discards them, and says so" with scenarios {
+  with_vase(() => {
+    expect run_command("museum session", input: "delete vase\n")
+      == refused("the changes after the last commit were discarded")
+    expect output("read vase") == "Duke of Alba"
+  })
+}
+
+test "a line that fails ends the session before the next commit" with scenarios {
+  bad_line = each("delete bowl", "frobnicate", "create 'open", "check", "commit now", "--help")
+  with_vase(() => {
+    outcome =
+      run_command("museum session", input: "create urn\ncommit\ndelete vase\n{bad_line}\ncommit\n")
+    expect outcome.exit_code == 1 and outcome.stdout == "committed\n"
+    expect outcome.stderr.starts_with("dossiers: the session stopped at line 4\n")
+    expect output("list") == "0 urn\n12 vase\n"
+  })
+}
+
+test "text that isn't UTF-8 is written byte for byte" with scenarios {
+  with_vase(() => {
+    script = concat(["write vase 0 --text -", [0xe9], "\nread vase 0 2 --hex\ncommit\n"])
+    expect run_command("museum session", input: script)
+      == CommandResult { stdout: "2de9\ncommitted\n" }
+  })
+}

@@ -106,6 +106,7 @@ type Step =
   | resize(Name, Position)
   | delete(Name)
   | commit
+  | roll_back
   | kill
   | lose_power_in_commit(after_changes: Countdown, seed: u8)
 
@@ -145,6 +146,10 @@ fn take_step(take writer: Store, edit model: Model, step: Step, serial: Int) -> 
     :commit => {
       writer.commit()
       model.committed = model.pending
+    }
+    :roll_back => {
+      writer.roll_back()
+      model.pending = model.committed
     }
     :kill => {
       _ = take writer
@@ -198,12 +203,13 @@ fn pick<T: Copy + Owned>(edit rng: random.Rng, choices: [T]) -> T {
 fn random_step(edit rng: random.Rng) -> Step {
   item = pick(edit rng, Name.all)
   position = Position { landmark: pick(edit rng, Landmark.all), nudge: pick(edit rng, Nudge.all) }
-  match rng.below(20) {
+  match rng.below(21) {
     0..=9 => :write(item, position, pick(edit rng, Length.all))
     10..=13 => :resize(item, position)
     14 => :delete(item)
     15..=16 => :commit
-    17 => :kill
+    17 => :roll_back
+    18 => :kill
     else => :lose_power_in_commit(rng.below(11), u8(rng.below(256)))
   }
 }

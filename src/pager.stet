@@ -71,3 +71,5 @@ pub fn Pager.commit(edit self, record: [u8]) {
   header.publish(@file, record)
   @space = Space.new(@space.used)
 }
+
+pub fn Pager.roll_back(edit self) { @space = Space.new(@space.committed) }

@@ -132,6 +132,16 @@ pub fn Store.commit(edit self) {
   @is_half_changed = false
 }
 
+pub fn Store.has_changes(self) -> Bool { @catalog.has_changes() }
+
+// Discards the changes since the last commit.
+pub fn Store.roll_back(edit self) {
+  require not @is_half_changed
+
+  @catalog.roll_back()
+  @pager.roll_back()
+}
+
 fn Store.change<E>(edit self, item: Item, apply: fn(edit Blob, edit Pager) fails E) {
   var dossier = @view().dossier(item)
   @is_half_changed = true

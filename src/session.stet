@@ -1,0 +1,56 @@
+// Runs the commands on standard input, one to a line, so that several changes can share a commit.
+import cli
+import error
+import io
+import shlex
+import system
+import ./command { Command, Paths }
+import ./store { Store }
+
+// The first line that fails ends the session. Going on would let a later `commit` save only some of
+// the changes that were meant to go together.
+pub fn run(paths: Paths) {
+  // The registrar is told of a commit only once it's done.
+  claim before acknowledge() { last command.commit returned _ }
+  claim before acknowledge() { acknowledge.calls.size + 1 == command.commit.calls.size }
+
+  var writer = Store.open(paths.store), input = io.stdin(), line_number = 0
+  while input.read_line() is some(line) {
+    line_number += 1
+    {
+      match parse(line) {
+        :blank => {}
+        :perform(request) => command.perform(edit writer, request, paths)
+        :rollback => writer.roll_back()
+        :commit => {
+          command.commit(edit writer)
+          acknowledge()
+        }
+      }
+    } catch e {
+      Log.line("dossiers: the session stopped at line {line_number}")
+      fail e
+    }
+  }
+
+  if writer.has_changes() {
+    fail error.other("the changes after the last commit were discarded")
+  }
+}
+
+type Line = blank | commit | rollback | perform(Command)
+
+fn parse(line: [u8]) -> Line {
+  // This gives the words the form that arguments have, so a command means the same either way.
+  words = shlex.split(system.decode_file_name(line), skip_comments: true)
+    else fail error.other("a quote or an escape isn't valid")
+
+  match words {
+    [] => :blank
+    ["commit"] => :commit
+    ["rollback"] => :rollback
+    else => :perform(cli.parse<Command>("dossiers", words.map(word => word[..])))
+  }
+}
+
+fn acknowledge() { io.write_stdout("committed\n") }
