@@ -1,0 +1,81 @@
+// These tests kill the real main, fail its disk, cut its power and run two copies of it at once.
+import server/scenarios {
+  becomes_true, check_all_or_nothing, check_concurrent, main_host, run_command, start_command,
+}
+import ./main
+
+// Between them, these print all that the store holds.
+const reads: List<Text> = ["museum list", "museum read vase --hex", "museum read urn --hex"]
+
+// The store has two dossiers that spill, and free pages that hold a deleted one.
+fn with_store(scene: fn()) {
+  scenarios.run(main.main, autostart: false, () => {
+    var script = ""
+    for item in ["bowl", "vase", "urn"] {
+      script.add("create {item}\nwrite {item} 0 --text {item.repeat(2200)}\n")
+    }
+
+    script.add("commit\ndelete bowl\ncommit\n")
+    expect run_command("museum init").exit_code == 0
+    expect run_command("museum session", input: script).exit_code == 0
+    scene()
+    expect run_command("museum check").exit_code == 0
+  })
+}
+
+test "whatever fails, a session's commit happens completely or not at all" with scenarios {
+  script = """
+    shorten vase 5000
+    write vase 13000 --text later
+    delete urn
+    create urn
+    write urn 4090 --text 'across two pages'
+    commit
+    """
+  with_store(() => check_all_or_nothing("museum session", input: script, reads: reads))
+}
+
+test "whatever fails, a single command happens completely or not at all" with scenarios {
+  with_store(() => check_all_or_nothing("museum shorten vase 10", reads: reads))
+}
+
+test "whatever fails, a new store is whole or absent" with scenarios {
+  scenarios.run(main.main, autostart: false, () => {
+    check_all_or_nothing("museum init", reads: ["museum check"])
+  })
+}
+
+test "a commit that follows a failed one survives a power cut" with scenarios {
+  with_store(() => {
+    _ = simulate(() => run_command("museum write vase 0 --text {"x".repeat(40_000)}"))
+
+    later = "y".repeat(50_000)
+    expect run_command("museum write urn 0 --text {later}").exit_code == 0
+    vase = run_command("museum read vase")
+    main_host().power_loss()
+    expect run_command("museum read urn").stdout == later
+    expect run_command("museum read vase") == vase
+  })
+}
+
+test "others wait for a session, and never see what it hadn't committed when it was killed"
+    with scenarios {
+  with_store(() => {
+    session = start_command("museum session")
+    session.type_text("delete urn\ncommit\nwrite vase 0 --text gone\nread vase 0 4\n")
+    expect becomes_true(1s, () => session.stdout() == "committed\ngone")
+
+    reader = start_command("museum read vase 0 4")
+    expect reader.wait_for_exit(1s) is none
+
+    session.signal(:kill)
+    expect reader.wait_for_exit(1s) == 0 and reader.stdout() == "vase"
+    expect run_command("museum list").stdout == "8800 vase\n"
+  })
+}
+
+test "two commands at once act as if one ran after the other" with scenarios {
+  first = each("museum write vase 8800 --text more", "museum read vase --hex")
+  second = each("museum shorten vase 5", "museum delete urn", "museum read vase --hex")
+  with_store(() => check_concurrent(first, second, reads: reads))
+}
