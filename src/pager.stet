@@ -16,12 +16,20 @@ pub fn Pager.new(take file: io.File, committed: BitSet) -> Pager {
     }
   }
 
+  claim if succeeds {
+    every n: Int { result.space.committed.has(n) == committed.has(n) }
+  }
+
   space = Space.new(committed)
+  trim(file, space)
+  Pager { file, space }
+}
+
+fn trim(file: io.File, space: Space) {
   needed = space.end * page_size
   actual = file.size()
   if actual < needed { fail Damaged { problem: "the file has been cut short" } }
   if actual > needed { file.resize(needed) }
-  Pager { file, space }
 }
 
 // Returns none for a page of zeros, which becomes a hole. Any other page is written whole, so
@@ -72,4 +80,16 @@ pub fn Pager.commit(edit self, record: [u8]) {
   @space = Space.new(@space.used)
 }
 
-pub fn Pager.roll_back(edit self) { @space = Space.new(@space.committed) }
+// Frees the pages stored since the last commit, and gives back the room that they added to the
+// file.
+pub fn Pager.roll_back(edit self) {
+  claim every n: Int { @space.committed.has(n) == (old @space).committed.has(n) }
+  claim before io.File.resize(_, size) {
+    size >= header_pages * page_size and every n: Int {
+      if (old @space).committed.has(n) { (n + 1) * page_size <= size }
+    }
+  }
+
+  @space = Space.new(@space.committed)
+  trim(@file, @space)
+}

@@ -145,7 +145,11 @@ pub fn Store.roll_back(edit self) {
 fn Store.change<E>(edit self, item: Item, apply: fn(edit Blob, edit Pager) fails E) {
   var dossier = @view().dossier(item)
   @is_half_changed = true
-  apply(edit dossier, edit @pager)
+  apply(edit dossier, edit @pager) catch e {
+    @pager.roll_back()  // Otherwise a write that's too large would leave the disk full.
+    fail e
+  }
+
   @catalog.put(@pager.file, item, dossier)
   @is_half_changed = false
 }

@@ -55,7 +55,7 @@ test "a write that fills the disk ends the writer, and spoils nothing" {
   size = io.read("store").size
   Fs.free_bytes = 10_000
   expect store.write("vase", 0, "x".repeat(50_000)) fails io.Error { reason: :full, .. }
-  expect store.is_half_changed
+  expect store.is_half_changed and io.read("store").size == size
   _ = take store
 
   expect Store.open("store").view().text_of("vase") == "Duke"
