@@ -3,8 +3,24 @@ import io
 import system
 import ./audit
 import ./command { Command, Paths }
+import ./header
+import ./pager { Pager }
 import ./session
 import ./store { Store }
+
+// Nothing changes the file's contents except through the functions whose claims protect a commit.
+claim never uses files except [
+  files.read,
+  io.open_to_write,
+  io.File.lock,
+  io.sync_parent,
+  header.create_file,
+  header.publish,
+  header.recover,
+  Pager.new,
+  Pager.store,
+  Pager.roll_back,
+]
 
 // Keeps a museum's provenance dossiers in one crash-safe file.
 data Options {
