@@ -13,4 +13,21 @@
 4. Holes and extensions read as zeros. What was deleted or cut off never comes back, in any dossier.
 5. A page is never treated as free, or written over, while a committed dossier still reaches it.
 6. A hole takes no data pages, and freed pages are used again before the file grows.
-7. If the file is damaged, I'm told so. I'm never given wrong bytes.
+7. If a page that I need is damaged, I'm told so. I'm never given wrong bytes.
+
+## Other rules
+- Only `init` makes a store, and it never replaces a file.
+- An item's name is any printable text that isn't empty. Names are compared byte for byte.
+- A read stops at the dossier's end, so one that starts past it prints nothing.
+- Writing no bytes doesn't extend a dossier. `shorten` refuses to grow one, and `extend` to cut one.
+- A page that holds only zeros becomes a hole, even if the zeros were written.
+- `write --file` takes a relative path inside the current folder, or inside `--files FOLDER`. It
+  refuses the store itself, whose free pages may hold deleted contents.
+- The first line that fails ends a session. That, or input that ends with changes pending, discards
+  what wasn't committed and exits with 1. A session can't run `init`, `check` or `session`.
+- A commit that's killed or fails before it's reported may still have happened, as a whole.
+- A store has one writer or many readers at a time, and the others wait with no limit. A session is
+  a writer until it ends, so a command on the same store mustn't be piped into it.
+- Free pages at the end of the file are given back when a writer next opens it, or rolls back.
+- Damage to one of the two headers isn't reported, since a crash can look the same. The next writer
+  mends it. Other damage isn't repaired, and a dossier with a damaged index can't be deleted.
