@@ -52,7 +52,7 @@ pub fn last_record(file: io.File) -> List<u8> {
 pub fn publish(file: io.File, record: [u8]) {
   // The pages that the record leads to are synced first, and then each copy is in turn.
   claim before io.File.write_at(_, _, _) {
-    io.File.sync.calls.size == io.File.write_at.calls.size + 1
+    last io.File.sync returned _ and io.File.sync.calls.size == io.File.write_at.calls.size + 1
   }
 
   claim if succeeds { io.File.write_at.calls.size == 2 }

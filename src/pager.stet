@@ -7,6 +7,10 @@ import ./page { Damaged, Link, header_pages, page_size }
 import ./space { Space }
 
 pub type Pager { pub readonly file: io.File, pub readonly space: Space }
+  // Only a commit changes which pages count as committed.
+  claim every method except [commit] {
+    every n: Int { @space.committed.has(n) == (old @space).committed.has(n) }
+  }
 
 // Takes over a file whose last commit uses these pages, and cuts off what follows the last of them.
 pub fn Pager.new(take file: io.File, committed: BitSet) -> Pager {
@@ -83,7 +87,6 @@ pub fn Pager.commit(edit self, record: [u8]) {
 // Frees the pages stored since the last commit, and gives back the room that they added to the
 // file.
 pub fn Pager.roll_back(edit self) {
-  claim every n: Int { @space.committed.has(n) == (old @space).committed.has(n) }
   claim before io.File.resize(_, size) {
     size >= header_pages * page_size and every n: Int {
       if (old @space).committed.has(n) { (n + 1) * page_size <= size }
