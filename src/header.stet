@@ -6,7 +6,7 @@
 // back the commit before it, along with whatever had been deleted since.
 import io
 import xxh
-import ./page { Damaged, page_size }
+import ./page { Damaged, header_pages, page_size }
 
 const primary_at = 0
 const backup_at = page_size
@@ -20,6 +20,7 @@ const max_record_size = checksum_at - record_at
 fn encode(record: [u8]) -> List<u8> {
   require record.size <= max_record_size
   claim result.size == page_size
+  claim decode(result) == record
 
   var contents = List.filled(page_size, u8(0))
   contents[..magic.size].copy_from(magic)
@@ -30,8 +31,9 @@ fn encode(record: [u8]) -> List<u8> {
 }
 
 // Returns the record in one copy, or none if that copy is torn or damaged.
-fn read_copy(file: io.File, at: Int) -> List<u8>? {
-  contents = try file.read_exact(at, page_size)
+fn decode(contents: [u8]) -> List<u8>? {
+  require contents.size == page_size
+
   if not contents.starts_with(magic) { return none }
   if contents.load_le64(checksum_at) != xxh.xxh64(contents[..checksum_at]) { return none }
 
@@ -40,8 +42,14 @@ fn read_copy(file: io.File, at: Int) -> List<u8>? {
   copy contents[record_at..record_at + size]
 }
 
+fn read_copy(file: io.File, at: Int) -> List<u8>? { decode(try file.read_exact(at, page_size)) }
+
 // Makes a file that has only its headers. It appears whole or not at all, and replaces nothing.
-pub fn create_file(path: Path, record: [u8]) { io.save_new(path, encode(record) + encode(record)) }
+pub fn create_file(path: Path, record: [u8]) {
+  claim never uses files except [io.save_new]
+
+  io.save_new(path, encode(record) + encode(record))
+}
 
 // Returns the record of the last commit.
 pub fn last_record(file: io.File) -> List<u8> {
@@ -50,6 +58,19 @@ pub fn last_record(file: io.File) -> List<u8> {
 }
 
 pub fn publish(file: io.File, record: [u8]) {
+  // It changes nothing but the header pages, and so no page that a link leads to.
+  claim never uses files except [io.File.write_at, io.File.sync]
+  claim before io.File.write_at(_, at, written) {
+    0 <= at and at + written.size <= header_pages * page_size
+  }
+
+  // The backup is written first and then the primary, and each reads back as the record.
+  claim before io.File.write_at(_, at, written) {
+    at == (if io.File.write_at.calls.size == 0 { backup_at } else { primary_at })
+      and written.size == page_size
+      and decode(written) == record
+  }
+
   // The pages that the record leads to are synced first, and then each copy is in turn.
   claim before io.File.write_at(_, _, _) {
     last io.File.sync returned _ and io.File.sync.calls.size == io.File.write_at.calls.size + 1
@@ -68,6 +89,25 @@ pub fn publish(file: io.File, record: [u8]) {
 // Returns the record of the last commit, once both copies have it on the disk. A writer has to
 // start here, since a copy that was left behind leads to pages that the writer would reuse.
 pub fn recover(file: io.File) -> List<u8> {
+  // It changes nothing but the header pages, and so no page that a link leads to.
+  claim never uses files except [files.read, io.File.write_at, io.File.sync]
+  claim before io.File.write_at(_, at, written) {
+    0 <= at and at + written.size <= header_pages * page_size
+  }
+
+  // It writes just one copy, which reads back as the last commit's record, and then syncs it.
+  claim io.File.write_at.calls.size <= 1
+  claim before io.File.write_at(_, at, written) {
+    (at == primary_at or at == backup_at)
+      and written.size == page_size
+      and any last_record(_) returned record { decode(written) == record }
+  }
+
+  claim if succeeds { last last_record returned record and result == record }
+  claim if succeeds {
+    after io.File.write_at(_, _, _) returned _ { io.File.sync returned _ }
+  }
+
   // If the last writer was killed, the copy that we'd fall back on may only be in memory.
   file.sync()
   record = last_record(file)

@@ -22,6 +22,12 @@ claim never uses files except [
   Pager.roll_back,
 ]
 
+// The header moves on only together with the page map and the pager's record of what's committed.
+claim never uses header.publish except [Pager.commit]
+claim never uses Pager.commit except [Store.commit]
+claim never uses header.recover except [Store.open]
+claim never uses Pager.new except [Store.open]
+
 // Keeps a museum's provenance dossiers in one crash-safe file.
 data Options {
   store: cli.File,

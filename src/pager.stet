@@ -14,6 +14,7 @@ pub type Pager { pub readonly file: io.File, pub readonly space: Space }
 
 // Takes over a file whose last commit uses these pages, and cuts off what follows the last of them.
 pub fn Pager.new(take file: io.File, committed: BitSet) -> Pager {
+  claim never uses files except [files.read, io.File.resize]
   claim before io.File.resize(_, size) {
     size >= header_pages * page_size and every n: Int {
       if committed.has(n) { (n + 1) * page_size <= size }
@@ -42,6 +43,7 @@ pub fn Pager.store(edit self, contents: [u8]) -> Link? {
   require contents.size == page_size
 
   // No write touches a header, a page of the last commit or a page that a pending change uses.
+  claim never uses files except [io.File.write_at]
   claim before io.File.write_at(_, at, written) {
     written == contents
       and at % page_size == 0
@@ -87,6 +89,7 @@ pub fn Pager.commit(edit self, record: [u8]) {
 // Frees the pages stored since the last commit, and gives back the room that they added to the
 // file.
 pub fn Pager.roll_back(edit self) {
+  claim never uses files except [files.read, io.File.resize]
   claim before io.File.resize(_, size) {
     size >= header_pages * page_size and every n: Int {
       if (old @space).committed.has(n) { (n + 1) * page_size <= size }
