@@ -11,27 +11,36 @@ import ./page { Damaged, header_pages, page_size }
 const primary_at = 0
 const backup_at = page_size
 
-// A copy is the magic, the record's size as a u16, the record, zeros, and a checksum of all that.
+// A copy is the magic, the record's size as a u16, the record, zeros, the serial, and a checksum of
+// all that.
 const magic = "dossiers v1\n"
 const record_at = magic.size + 2
 const checksum_at = page_size - 8
-const max_record_size = checksum_at - record_at
+const serial_at = checksum_at - 8
+const max_record_size = serial_at - record_at
 
-fn encode(record: [u8]) -> List<u8> {
+// The copy that was written last has a serial one past the other's. If they're equal, as in a new
+// store or one from before there were serials, the primary counts as the later.
+data Header { record: List<u8>, serial: u64 }
+
+fn encode(record: [u8], serial: u64) -> List<u8> {
   require record.size <= max_record_size
   claim result.size == page_size
-  claim decode(result) == record
+  claim decode(result) is some(read_back)
+    and read_back.record == record
+    and read_back.serial == serial
 
   var contents = List.filled(page_size, u8(0))
   contents[..magic.size].copy_from(magic)
   contents.store_le16(magic.size, u16(record.size))
   contents[record_at..record_at + record.size].copy_from(record)
+  contents.store_le64(serial_at, serial)
   contents.store_le64(checksum_at, xxh.xxh64(contents[..checksum_at]))
   contents
 }
 
-// Returns the record in one copy, or none if that copy is torn or damaged.
-fn decode(contents: [u8]) -> List<u8>? {
+// Returns none if the copy is torn or damaged.
+fn decode(contents: [u8]) -> Header? {
   require contents.size == page_size
 
   if not contents.starts_with(magic) { return none }
@@ -39,27 +48,28 @@ fn decode(contents: [u8]) -> List<u8>? {
 
   size = Int(contents.load_le16(magic.size))
   if size > max_record_size { return none }
-  copy contents[record_at..record_at + size]
+  Header { record: contents[record_at..record_at + size], serial: contents.load_le64(serial_at) }
 }
 
-fn read_copy(file: io.File, at: Int) -> List<u8>? { decode(try file.read_exact(at, page_size)) }
+fn read_copy(file: io.File, at: Int) -> Header? { decode(try file.read_exact(at, page_size)) }
 
 // Makes a file that has only its headers. It appears whole or not at all, and replaces nothing.
 pub fn create_file(path: Path, record: [u8]) {
   claim never uses files except [io.save_new]
 
-  io.save_new(path, encode(record) + encode(record))
+  io.save_new(path, encode(record, 0) + encode(record, 0))
 }
 
 // Returns the record of the last commit.
 pub fn last_record(file: io.File) -> List<u8> {
-  if read_copy(file, primary_at) is some(record) { return record }
-  read_copy(file, backup_at) else fail Damaged { problem: "it has no header, or isn't a store" }
+  if read_copy(file, primary_at) is some(primary) { return primary.record }
+  read_copy(file, backup_at)?.record
+    else fail Damaged { problem: "it has no header, or isn't a store" }
 }
 
 pub fn publish(file: io.File, record: [u8]) {
   // It changes nothing but the header pages, and so no page that a link leads to.
-  claim never uses files except [io.File.write_at, io.File.sync]
+  claim never uses files except [files.read, io.File.write_at, io.File.sync]
   claim before io.File.write_at(_, at, written) {
     0 <= at and at + written.size <= header_pages * page_size
   }
@@ -68,7 +78,7 @@ pub fn publish(file: io.File, record: [u8]) {
   claim before io.File.write_at(_, at, written) {
     at == (if io.File.write_at.calls.size == 0 { backup_at } else { primary_at })
       and written.size == page_size
-      and decode(written) == record
+      and decode(written)?.record == record
   }
 
   // The pages that the record leads to are synced first, and then each copy is in turn.
@@ -100,7 +110,7 @@ pub fn recover(file: io.File) -> List<u8> {
   claim before io.File.write_at(_, at, written) {
     (at == primary_at or at == backup_at)
       and written.size == page_size
-      and any last_record(_) returned record { decode(written) == record }
+      and any last_record(_) returned record { decode(written)?.record == record }
   }
 
   claim if succeeds { last last_record returned record and result == record }
@@ -112,14 +122,29 @@ pub fn recover(file: io.File) -> List<u8> {
   file.sync()
   record = last_record(file)
 
-  // Never write over the only copy of the record. A primary that looks right is still written
-  // again, since bytes whose sync failed read back as if they were saved.
-  doubtful_at = if read_copy(file, backup_at) == record { primary_at } else { backup_at }
-  write_copy(file, doubtful_at, record)
+  write_copy(file, doubtful_at(read_copy(file, primary_at), read_copy(file, backup_at)), record)
   record
 }
 
+// Where the copy is that the disk may not have. Recovery writes that one, since a crash while it
+// wrote the other could leave neither. If they agree, the later one is still in doubt, since bytes
+// whose sync failed read back as if they were saved.
+fn doubtful_at(primary: Header?, backup: Header?) -> Int {
+  // Recovery never writes over the only copy of the last commit's record.
+  claim if result == primary_at and primary is some(preferred) {
+    backup is some(spare) and spare.record == preferred.record
+  }
+
+  claim if result != primary_at { result == backup_at and primary is not none }
+
+  some(preferred) = primary else return primary_at
+  some(spare) = backup else return backup_at
+  is_backup_later = spare.serial == preferred.serial +% 1
+  if spare.record != preferred.record or is_backup_later { backup_at } else { primary_at }
+}
+
 fn write_copy(file: io.File, at: Int, record: [u8]) {
-  file.write_at(at, encode(record))
+  other = read_copy(file, if at == primary_at { backup_at } else { primary_at })
+  file.write_at(at, encode(record, (other?.serial else 0) +% 1))
   file.sync()
 }

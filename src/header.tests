@@ -1,3 +1,4 @@
+import random
 import system { FakeDisk }
 
 with Fs, Disk, FileInfo, FileControl = FakeDisk.new()
@@ -56,5 +57,61 @@ test "after a failed write or sync, recovery puts the same record in both copies
 
   record = recover(io.open_to_write("store", create: false))
   Disk.restart(0)
-  expect read_copy(io.open("store"), each(primary_at, backup_at)) == record
+  expect read_copy(io.open("store"), each(primary_at, backup_at))?.record == record
+}
+
+// The failed recovery leaves a copy that reads back well, though the disk still has it torn.
+test "a power cut, a failed recovery and another power cut leave the old record or the new one" {
+  create_file("store", "first")
+  _ = commit_until_power_fails("second", each(0..9), each(0..6))
+  previous = committed()
+
+  Fs.failing_changes = [each(0..3)]
+  expect recover(io.open_to_write("store", create: false)) fails io.Error { .. }
+
+  _ = commit_until_power_fails("third", each(0..4), each(0..6))
+  expect committed() == previous
+}
+
+// Recovers and perhaps commits, and updates which records a crash may leave.
+fn recover_and_commit(edit possible: List<Text>, record: Str?) {
+  file = io.open_to_write("store", create: false)
+  recovered = recover(file).utf8_lossy()
+  expect possible.has(recovered)
+  possible = [recovered]
+
+  some(next) = record else return
+  possible.push(next)
+  publish(file, next)
+  possible = [next]
+}
+
+test "no run of faults loses a commit, or brings back one that recovery discarded" {
+  create_file("store", "first")
+  Disk.garbles_torn_writes = true
+  var rng = random.new(each(0..20)), possible: List<Text> = ["first"]
+  for n in 0..1000 {
+    // Half of the runs only recover, and some commits repeat the record of the one before.
+    record = "record {n / 2}"
+    is_commit = rng.below(2) == 0
+    is_power_cut = rng.below(2) == 0
+    after_changes = rng.below(if is_commit { 9 } else { 4 })
+    if is_power_cut {
+      Disk.power_loss_after = after_changes
+    } else {
+      Fs.failing_changes = [after_changes]
+    }
+
+    recover_and_commit(edit possible, if is_commit { record } else { none }) catch io.Error(_) {}
+    Fs.failing_changes = []
+    if is_power_cut { Disk.restart(rng.below(256)) }
+    expect possible.has(committed())
+  }
+}
+
+test "a copy whose record is longer than its page is refused" {
+  var contents = encode("one", 0)
+  contents.store_le16(magic.size, u16(max_record_size + 1))
+  contents.store_le64(checksum_at, xxh.xxh64(contents[..checksum_at]))
+  expect decode(contents) is none
 }
