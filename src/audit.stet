@@ -1,6 +1,7 @@
 // Checks a whole store, by reading every page that its last commit reaches.
 import bitset { BitSet }
 import io
+import shlex
 import ./blob { Blob }
 import ./page { Damaged, header_pages, page_size }
 import ./page_map { PageMap }
@@ -26,14 +27,20 @@ pub fn count_pages(file: io.File, blobs: [Blob]) -> PageCounts {
   counts
 }
 
-// Fails unless each page that's reached is intact and has one owner, and all the others are free.
+// Fails unless each page that's reached is intact and has one owner, all the others are free, and
+// nothing lies past the end of a dossier.
 pub fn check_store(path: Path) -> Report {
   store.inspect(path, view => {
-    dossiers = view.catalog.entries(view.file).map(entry => entry.1)
-    reached = reach_once(view.file, dossiers + view.catalog.own_blobs() + [view.page_map])
+    entries = view.catalog.entries(view.file)
+    dossiers = entries.map(entry => entry.1)
+    bookkeeping = view.catalog.own_blobs() + [view.page_map]
+    reached = reach_once(view.file, dossiers + bookkeeping)
     marked = PageMap.load(view.file, view.page_map).used_pages(view.file)
     if not marked.has_all(reached) { fail Damaged { problem: "a page in use is marked as free" } }
     if not reached.has_all(marked) { fail Damaged { problem: "an unused page isn't free" } }
+
+    for (item, dossier) in entries { check_end(view.file, dossier, shlex.quote(item)) }
+    for blob in bookkeeping { check_end(view.file, blob, "its catalog or page map") }
 
     pages = count_pages(view.file, dossiers)
     in_use = header_pages + reached.count()
@@ -44,6 +51,12 @@ pub fn check_store(path: Path) -> Report {
       free_pages: view.file.size().ceil_div(page_size) - in_use,
     }
   })
+}
+
+fn check_end(file: io.File, blob: Blob, name: Str) {
+  if blob.has_anything_past_end(file) {
+    fail Damaged { problem: "there are stray bytes past the end of {name}" }
+  }
 }
 
 fn reach_once(file: io.File, blobs: [Blob]) -> BitSet {

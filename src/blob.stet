@@ -81,6 +81,12 @@ pub fn Blob.replace_all(edit self, edit pager: Pager, data: [u8]) {
   @write(edit pager, 0, data)
 }
 
+// Only a faulty engine leaves anything there, and an extension would bring it back.
+pub fn Blob.has_anything_past_end(self, file: io.File) -> Bool {
+  @first().has_anything_from(file, @size)
+    or @overflow().has_anything_from(file, max(@size - page_size, 0))
+}
+
 // Visits each page as the link to it and its level, which is 0 for a data page.
 pub fn Blob.each_page<E>(
   self,

@@ -91,6 +91,24 @@ pub fn Tree.clear_from(self, edit pager: Pager, at: Offset) -> Tree {
   @with_root_page(edit pager, contents)
 }
 
+// Whether anything from `at` on is a byte other than zero, or a page that lies wholly there.
+pub fn Tree.has_anything_from(self, file: io.File, at: Offset) -> Bool {
+  if at >= capacity(@levels) { return false }
+  root = @root else return false
+  if at == 0 { return true }
+
+  contents = page.load(file, root)
+  if @levels == 0 { return contents[at..].any(byte => byte != 0) }
+
+  child_capacity = capacity(@levels - 1)
+  cut_slot = at / child_capacity
+  for slot in cut_slot + 1..fanout {
+    if get_slot(contents, slot) is not none { return true }
+  }
+
+  @child(contents, cut_slot).has_anything_from(file, at % child_capacity)
+}
+
 // Puts the tree in the first slot of a new root.
 pub fn Tree.add_level(self, edit pager: Pager) -> Tree {
   require @levels < max_levels

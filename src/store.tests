@@ -81,6 +81,30 @@ test "an audit finds a page that two dossiers share" {
   expect audit_after_commit(store) fails Damaged { problem: "page 2 has two owners" }
 }
 
+test "an audit finds a byte that was left past a dossier's end" {
+  var store = store_with_vase()
+
+  // Each of these sizes has as many levels of index as the one after it.
+  stray_at = each(4, 4095, 4096 + 7, 4096 + (1 << 20) - 1, 4096 + (1 << 20) + 9000, 1 << 61)
+  store.write("vase", stray_at, "!")
+  whole = store.view().dossier("vase")
+  store.catalog.put(store.pager.file, "vase", Blob { ..whole, size: stray_at })
+  expect audit_after_commit(store) fails Damaged {
+    problem: "there are stray bytes past the end of vase",
+  }
+}
+
+test "an audit finds a page that was left past a dossier's end" {
+  var store = store_with_vase()
+  store.write("vase", 4096 + (1 << 20) + each(4096, 8192, 1 << 20, (1 << 28) - (1 << 20) - 1), "!")
+  whole = store.view().dossier("vase")
+  size = 4096 + (1 << 20) + each(1, 4096)
+  store.catalog.put(store.pager.file, "vase", Blob { ..whole, size })
+  expect audit_after_commit(store) fails Damaged {
+    problem: "there are stray bytes past the end of vase",
+  }
+}
+
 fn audit_after_commit(take store: Store) {
   store.commit()
   _ = take store
