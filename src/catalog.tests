@@ -5,6 +5,9 @@ with Fs, Disk, FileInfo, FileControl = FakeDisk.new()
 
 expect is_item_name("1987.12 Vase, Sèvres") and not is_item_name("") and not is_item_name("a\nb")
 
+// The model's histories rely on this to put two dossiers in one bucket.
+expect bucket_of("vase") == bucket_of("bowl54")
+
 fn item_name(n: Int) -> Item { "accession {n.zero_pad(4)}" }
 
 test "many items are found and listed in order, before and after a save" {

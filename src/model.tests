@@ -35,15 +35,28 @@ fn Dossier.between(self, start: Int, end: Int) -> List<u8> {
   found
 }
 
-// A dossier needs a data page only where some write has left a byte.
-fn Dossier.data_pages(self) -> Int {
+// A dossier needs a data page only where it has a byte other than zero, and an index page only
+// above such a page.
+fn Dossier.page_counts(self) -> audit.PageCounts {
   var touched = Set<Int>()
   for written in @writes {
     if written.bytes.is_empty() { continue }
     for n in written.at / 4096..=(written.at + written.bytes.size - 1) / 4096 { touched.add(n) }
   }
 
-  touched.size
+  touched.retain(n => @between(n * 4096, n * 4096 + min(4096, @size - n * 4096)).any(b => b != 0))
+
+  // Each level has a page for every 256 below it, until one page covers the whole dossier.
+  var below = Set.of(touched.filter_map(n => if n > 0 { n - 1 } else { none }))
+  var width = @size.ceil_div(4096) - 1, index_pages = 0
+  loop {
+    below = Set.of(below.map(n => n / 256))
+    index_pages += below.size
+    width = width.ceil_div(256)
+    if width <= 1 {
+      return audit.PageCounts { data_pages: touched.size, index_pages }
+    }
+  }
 }
 
 // Dossiers are too long to read whole, so this reads around both ends and every write ever made.
@@ -54,11 +67,11 @@ fn agrees(view: View, model: Map<Text, Dossier>) -> Bool {
   for (name, actual) in entries {
     expected = model[name]
     if actual.size != expected.size { return false }
-    if audit.count_pages(view.file, [actual]).data_pages != expected.data_pages() { return false }
+    if audit.count_pages(view.file, [actual]) != expected.page_counts() { return false }
 
     for at in expected.writes.map(written => written.at) + [0, expected.size] {
       start = max(at - 5000, 0)
-      end = min(at + 14_000, expected.size)
+      end = at + min(14_000, expected.size - at)
       if start >= end { continue }
       if actual.read(view.file, start, end - start) != expected.between(start, end) { return false }
     }
@@ -67,16 +80,22 @@ fn agrees(view: View, model: Map<Text, Dossier>) -> Bool {
   true
 }
 
-type Name = vase | urn
+// The vase and the bowl share a bucket of the catalog, as catalog.tests confirms.
+type Name = vase | bowl54 | urn | clock | tapestry
 
-// Offsets gather where a page ends or the index gains a level.
+// Offsets gather where a page ends, the index gains a level, or a dossier can grow no more.
 table Landmark | at: Int {
   start        | 0
   first_page   | 4096
   second_page  | 8192
   one_level    | 4096 + (1 << 20)
   two_levels   | 4096 + (1 << 28)
+  three_levels | 4096 + (1 << 36)
+  four_levels  | 4096 + (1 << 44)
+  five_levels  | 4096 + (1 << 52)
   six_levels   | 4096 + (1 << 60)
+  inner_slots  | 4096 + (3 << 36) + (255 << 28) + (7 << 20)
+  last_page    | Int.max_value() - 4096
 }
 
 table Nudge   | by: Int {
@@ -95,6 +114,22 @@ table Length | size: Int {
   empty      | 0
 }
 
+// Zeros can turn a page into a hole, and its index pages with it.
+type Filling = no_zeros | all_zeros | zeros_first | zeros_last
+
+fn Filling.bytes(self, size: Size, serial: Int) -> List<u8> {
+  List.filled_by(size, n => {
+    is_zero = match self {
+      :no_zeros => false
+      :all_zeros => true
+      :zeros_first => n < size - 1
+      :zeros_last => n > 0
+    }
+
+    if is_zero { u8(0) } else { u8(1 + (n + 37 * serial) % 251) }
+  })
+}
+
 data Position { landmark: Landmark, nudge: Nudge }
 
 fn Position.at(self) -> Int { max(@landmark.at + @nudge.by, 0) }
@@ -102,7 +137,7 @@ fn Position.at(self) -> Int { max(@landmark.at + @nudge.by, 0) }
 type Countdown = Int where 0 <= it <= 10
 
 type Step =
-  | write(Name, Position, Length)
+  | write(Name, Position, Length, Filling)
   | resize(Name, Position)
   | delete(Name)
   | commit
@@ -121,11 +156,15 @@ fn create_if_missing(edit writer: Store, edit model: Model, name: Str) {
 // Takes one step in both, and returns the writer to go on with.
 fn take_step(take writer: Store, edit model: Model, step: Step, serial: Int) -> Store {
   match step {
-    :write(item, position, length) => {
+    :write(item, position, length, filling) => {
       create_if_missing(edit writer, edit model, item.name)
-      bytes = List.filled_by(length.size, n => u8(1 + (n + 37 * serial) % 251))
-      writer.write(item.name, position.at(), bytes)
-      model.pending[item.name].write(position.at(), bytes)
+      bytes = filling.bytes(length.size, serial)
+      if bytes.size > Int.max_value() - position.at() {
+        expect writer.write(item.name, position.at(), bytes) fails Refusal.too_long
+      } else {
+        writer.write(item.name, position.at(), bytes)
+        model.pending[item.name].write(position.at(), bytes)
+      }
     }
     :resize(item, position) => {
       create_if_missing(edit writer, edit model, item.name)
@@ -200,11 +239,12 @@ fn pick<T: Copy + Owned>(edit rng: random.Rng, choices: [T]) -> T {
   choices[rng.below(choices.size)]
 }
 
-fn random_step(edit rng: random.Rng) -> Step {
-  item = pick(edit rng, Name.all)
+fn random_step(edit rng: random.Rng, items: [Name]) -> Step {
+  item = pick(edit rng, items)
+  filling = if rng.below(2) == 0 { Filling.no_zeros } else { pick(edit rng, Filling.all) }
   position = Position { landmark: pick(edit rng, Landmark.all), nudge: pick(edit rng, Nudge.all) }
   match rng.below(21) {
-    0..=9 => :write(item, position, pick(edit rng, Length.all))
+    0..=9 => :write(item, position, pick(edit rng, Length.all), filling)
     10..=13 => :resize(item, position)
     14 => :delete(item)
     15..=16 => :commit
@@ -218,5 +258,20 @@ fn random_step(edit rng: random.Rng) -> Step {
 test "long histories agree with the model" {
   set_time_limit(120s)
   var rng = random.new(each(0..10))
-  check_history(List.filled_by(300, _ => random_step(edit rng)))
+  items = Name.all[..each(2, Name.all.size)]
+  check_history(List.filled_by(300, _ => random_step(edit rng, items)))
+}
+
+test "every pair of sizes agrees with the model, as the index gains and loses levels" {
+  small = Position { landmark: each(Landmark.all), nudge: each(:exact, :just_after) }
+  large = Position { landmark: each(Landmark.all), nudge: :just_before }
+  check_history([
+    :write(:vase, Position { ..small, nudge: :early }, :long, :no_zeros),
+    :write(:vase, large, :short, :no_zeros),
+    :commit,
+    :resize(:vase, small),
+    :commit,
+    :resize(:vase, Position { ..large, nudge: :late }),
+    :write(:vase, Position { ..small, nudge: :early }, :long, :all_zeros),
+  ])
 }
