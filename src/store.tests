@@ -1,5 +1,7 @@
+import bitset { BitSet }
 import system { FakeDisk }
 import ./audit
+import ./page { Link, header_pages, page_size }
 
 with Fs, Disk, FileInfo, FileControl = FakeDisk.new()
 
@@ -109,4 +111,98 @@ fn audit_after_commit(take store: Store) {
   store.commit()
   _ = take store
   _ = audit.check_store("store")
+}
+
+// One page of the page map has the bits for this many pages.
+const pages_per_map_page = 8 * page_size
+
+// Has the next commit's pages go past the map's first page, without writing 128 MB to get there.
+// It poses as a commit that used all of the free pages up to there, and then releases those.
+fn skip_low_pages(edit store: Store) {
+  var low = BitSet.new()
+  _ = low.add_range(header_pages, pages_per_map_page)
+  low.remove_all(store.pager.space.used)
+
+  var taken = copy low
+  taken.add_all(store.pager.space.used)
+  file = io.open_to_write("store")
+  file.resize(max(file.size(), pages_per_map_page * page_size))
+  store.pager = Pager.new(file, taken)
+  for number in low.list() { store.pager.release(Link { number, checksum: 0 }) }
+}
+
+type MapChange = grows | changes_both_pages | shrinks
+
+// Makes changes that do this to the page map, and leaves them for the caller to commit.
+fn store_whose_map(change: MapChange) -> Store {
+  var store = store_with_vase()
+  skip_low_pages(edit store)
+  store.create("urn")
+  store.write("urn", 4094, "Earl")
+  if change is :grows { return store }
+
+  // The second commit brings the catalog and the map back down, and leaves just the urn up there.
+  store.commit()
+  store.write("vase", 0, "Dame")
+  store.commit()
+  store.write("vase", 0, "Lady")
+  if change is :shrinks { store.delete("urn") } else { store.shorten("urn", 4096) }
+  store
+}
+
+// The size of the page map, and all that the dossiers hold.
+fn View.summary(self) -> (Int, List<(Text, Text)>) {
+  entries = @catalog.entries(@file)
+  (@page_map.size, entries.map(((item, dossier)) => (item, dossier.read_all(@file).utf8_lossy())))
+}
+
+test "a commit is all there or all gone, wherever it fails, when the page map has two pages" {
+  set_time_limit(120s)
+  change = each(MapChange.all)
+  var store = store_whose_map(change)
+  (old_map_size, old_dossiers) = inspect_unlocked()
+  new_dossiers = store.view().summary().1
+  new_map_size = if change is :shrinks { page_size } else { 2 * page_size }
+  expect old_map_size == if change is :grows { page_size } else { 2 * page_size }
+
+  // No commit here makes as many as 14 changes, so the last choice lets it finish.
+  after_changes = each(0..=14)
+  is_power_cut = each(true, false)
+  Disk.garbles_torn_writes = true
+  if is_power_cut {
+    Disk.power_loss_after = after_changes
+  } else {
+    Fs.failing_changes = [after_changes]
+  }
+
+  var is_done = true
+  store.commit() catch io.Error(_) { is_done = false }
+  _ = take store
+  Fs.failing_changes = []
+  if is_power_cut { Disk.restart(each(0, 1, 2 + after_changes)) }
+  expect is_done or after_changes < 14
+
+  found = inspect("store", view => view.summary())
+  expect found == (new_map_size, new_dossiers)
+    or (not is_done and found == (old_map_size, old_dossiers))
+  _ = audit.check_store("store")
+
+  // The next writer takes the pages that the map's second page has as free, and spoils no dossier.
+  var next = Store.open("store")
+  expect next.view().summary() == found
+  skip_low_pages(edit next)
+  next.create("wax seal")
+  next.write("wax seal", 0, "x".repeat(40_000))
+  next.commit()
+  expect next.view().summary().1 == found.1 + [("wax seal", "x".repeat(40_000))]
+  _ = take next
+  _ = audit.check_store("store")
+}
+
+// Summarizes the last commit while a writer has the store.
+fn inspect_unlocked() -> (Int, List<(Text, Text)>) {
+  file = io.open("store")
+  record = CommitRecord.decode(header.last_record(file))
+  catalog = Catalog.load(file, record.catalog)
+  View { file, catalog, page_map: record.page_map }.summary()
 }
