@@ -6,6 +6,7 @@
 import io
 import ./index { Levels, Offset, Tree, capacity }
 import ./page { Damaged, Link, page_size }
+import ./page_contents { Pages }
 import ./pager { Pager }
 
 pub data Blob { size: Offset = 0, first_page: Link? = none, overflow_root: Link? = none }
@@ -24,8 +25,23 @@ pub fn levels_for(size: Offset) -> Levels {
   levels
 }
 
+// The byte that a blob's pages hold at this offset, even if that's past its end.
+pub spec fn Blob.byte_at(self, pages: Pages, at: Int) -> u8 {
+  if at < page_size {
+    @first().byte_at(pages, at)
+  } else {
+    @overflow().byte_at(pages, at - page_size)
+  }
+}
+
 pub fn Blob.read(self, file: io.File, at: Offset, size: Size) -> List<u8> {
   require size <= @size - at
+  claim if succeeds { result.size == size }
+  claim every pages: Pages {
+    if succeeds and pages.agree() {
+      every n in 0..size { result[n] == @byte_at(pages, at + n) }
+    }
+  }
 
   var data = List.filled(size, u8(0))
   split = bytes_in_first_page(at, size)

@@ -2,6 +2,7 @@
 // hole. A change returns a new tree, and releases the pages of the old one that it replaced.
 import io
 import ./page { Damaged, Link, PageNumber, page_size }
+import ./page_contents { Pages }
 import ./pager { Pager }
 
 // A slot of an index page is a page's number and its checksum, or zeros for a hole. So an index
@@ -35,15 +36,49 @@ claim every levels in 1..=max_levels {
   capacity(levels) == min(fanout * capacity(levels - 1), Int.max_value())
 }
 
+// The byte that a tree holds at this offset. A hole is zeros, and so is all beyond the tree's
+// reach.
+pub spec fn Tree.byte_at(self, pages: Pages, at: Int) -> u8 {
+  decreases @levels
+
+  if @root is none or not 0 <= at < capacity(@levels) { return 0 }
+  if @levels == 0 { return pages.at(@root)[at] }
+
+  child_capacity = capacity(@levels - 1)
+  child = Tree { root: link_in(pages.at(@root), at / child_capacity), levels: @levels - 1 }
+  child.byte_at(pages, at % child_capacity)
+}
+
+// The link that's in this slot of an index page.
+spec fn link_in(contents: [u8], slot: Int) -> Link? {
+  if contents.size != page_size or not 0 <= slot < fanout { return none }
+
+  number = try PageNumber.of(contents.load_le64(slot * slot_size))
+  Link { number, checksum: contents.load_le64(slot * slot_size + 8) }
+}
+
 // Fills `into` with the bytes from `at` on.
 pub fn Tree.read_into(self, file: io.File, at: Offset, edit into: [u8]) {
   require into.size <= capacity(@levels) - at
+  claim every pages: Pages {
+    if succeeds and pages.agree() {
+      every n in 0..into.size { into[n] == @byte_at(pages, at + n) }
+    }
+  }
 
   root = @root else return into.fill(0)
   contents = page.load(file, root)
   if @levels == 0 { return into.copy_from(contents[at..at + into.size]) }
 
-  for piece in pieces(at, into.size, capacity(@levels - 1)) {
+  parts = pieces(at, into.size, capacity(@levels - 1))
+  for done, piece in parts {
+    invariant every pages: Pages {
+      if pages.agree() {
+        pages.at(@root) == contents
+          and every n in 0..covered(parts, done) { into[n] == @byte_at(pages, at + n) }
+      }
+    }
+
     @child(contents, piece.slot).read_into(file, piece.at, edit into[piece.start..piece.end])
   }
 }
@@ -148,6 +183,8 @@ fn Tree.child(self, contents: [u8], slot: Size) -> Tree {
 }
 
 fn get_slot(contents: [u8], slot: Size) -> Link? {
+  claim if succeeds and contents.size == page_size { result == link_in(contents, slot) }
+
   saved = contents.load_le64(slot * slot_size)
   if saved == 0 { return none }
 
@@ -171,8 +208,17 @@ fn pieces(at: Offset, size: Size, child_capacity: Offset) -> List<Piece> {
       and 0 <= piece.at < piece.at + piece.end - piece.start <= child_capacity
   }
 
+  // The pieces follow one another, and no byte is left out.
+  claim every n, piece in result { piece.start == covered(result, n) }
+  claim covered(result, result.size) == size
+  claim every piece in result { 0 <= piece.start < piece.end <= size }
+
   var found = List<Piece>(), start = 0
   while start < size {
+    invariant 0 <= start <= size and start == covered(found, found.size)
+    invariant every n, piece in found { piece.start == covered(found, n) }
+    invariant every piece in found { 0 <= piece.start < piece.end <= size }
+
     within = (at + start) % child_capacity
     end = start + min(size - start, child_capacity - within)
     found.push(Piece { slot: (at + start) / child_capacity, at: within, start, end })
@@ -181,3 +227,6 @@ fn pieces(at: Offset, size: Size, child_capacity: Offset) -> List<Piece> {
 
   found
 }
+
+// How many bytes the first `count` pieces cover.
+spec fn covered(parts: [Piece], count: Int) -> Int { parts.get(count - 1)?.end else 0 }

@@ -32,6 +32,8 @@ pub fn load(file: io.File, link: Link) -> List<u8> {
     result.size == page_size and xxh.xxh64(result) == link.checksum
   }
 
+  claim before io.File.read_exact(_, at, _) { at == link.number * page_size }
+
   contents = file.read_exact(link.number * page_size, page_size)
     else fail Damaged { problem: "page {link.number} is past the end of the file" }
   if xxh.xxh64(contents) != link.checksum {

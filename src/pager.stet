@@ -2,6 +2,7 @@
 // so the last commit stays whole until the header moves on from it.
 import bitset { BitSet }
 import io
+import xxh
 import ./header
 import ./page { Damaged, Link, header_pages, page_size }
 import ./space { Space }
@@ -49,6 +50,12 @@ pub fn Pager.store(edit self, contents: [u8]) -> Link? {
       and at % page_size == 0
       and at / page_size >= header_pages
       and not (old @space).is_reserved(at / page_size)
+  }
+
+  // The link leads to where the contents were written, and has their checksum.
+  claim if succeeds and result is some(link) {
+    link.checksum == xxh.xxh64(contents)
+      and any io.File.write_at(_, at, _) returned _ { at == link.number * page_size }
   }
 
   claim if succeeds { (result is none) == contents.all(byte => byte == 0) }
