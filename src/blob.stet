@@ -74,9 +74,25 @@ pub fn Blob.write(edit self, edit pager: Pager, at: Offset, data: [u8]) {
 
 pub fn Blob.extend(edit self, edit pager: Pager, size: Offset) {
   require size >= @size
+  claim if succeeds { @size == size }
+  claim every pages: Pages {
+    if succeeds and pages.agree() {
+      every n: Int { @byte_at(pages, n) == (old self).byte_at(pages, n) }
+    }
+  }
 
   var overflow = @overflow()
-  while overflow.levels < levels_for(size) { overflow = overflow.add_level(edit pager) }
+  while overflow.levels < levels_for(size) {
+    invariant overflow.levels <= levels_for(size)
+    invariant every pages: Pages {
+      if pages.agree() {
+        every n: Int { overflow.byte_at(pages, n) == @overflow().byte_at(pages, n) }
+      }
+    }
+
+    overflow = overflow.add_level(edit pager)
+  }
+
   @overflow_root = overflow.root
   @size = size
 }
@@ -84,10 +100,33 @@ pub fn Blob.extend(edit self, edit pager: Pager, size: Offset) {
 pub fn Blob.shorten(edit self, edit pager: Pager, size: Offset) {
   require size <= @size
 
+  // What's kept is unchanged, and nothing is left of the rest, even in the page that was cut.
+  claim if succeeds { @size == size }
+  claim every pages: Pages {
+    if succeeds and pages.agree() {
+      every n: Int {
+        @byte_at(pages, n) == if n < size { (old self).byte_at(pages, n) } else { 0 }
+      }
+    }
+  }
+
   @first_page = @first().clear_from(edit pager, size).root
 
   var overflow = @overflow().clear_from(edit pager, max(size - page_size, 0))
-  while overflow.levels > levels_for(size) { overflow = overflow.remove_level(edit pager) }
+  while overflow.levels > levels_for(size) {
+    invariant overflow.levels >= levels_for(size)
+    invariant every pages: Pages {
+      if pages.agree() {
+        every n: Int {
+          overflow.byte_at(pages, n)
+            == if n < size - page_size { (old self).overflow().byte_at(pages, n) } else { 0 }
+        }
+      }
+    }
+
+    overflow = overflow.remove_level(edit pager)
+  }
+
   @overflow_root = overflow.root
   @size = size
 }

@@ -45,8 +45,11 @@ pub spec fn Tree.byte_at(self, pages: Pages, at: Int) -> u8 {
   if @levels == 0 { return pages.at(@root)[at] }
 
   child_capacity = capacity(@levels - 1)
-  child = Tree { root: link_in(pages.at(@root), at / child_capacity), levels: @levels - 1 }
-  child.byte_at(pages, at % child_capacity)
+  subtree(pages.at(@root), @levels - 1, at / child_capacity).byte_at(pages, at % child_capacity)
+}
+
+spec fn subtree(contents: [u8], levels: Levels, slot: Int) -> Tree {
+  Tree { root: link_in(contents, slot), levels }
 }
 
 // The link that's in this slot of an index page.
@@ -104,6 +107,15 @@ pub fn Tree.write(self, edit pager: Pager, at: Offset, data: [u8]) -> Tree {
 
 // Turns everything from `at` on into zeros, and releases the pages that lie wholly there.
 pub fn Tree.clear_from(self, edit pager: Pager, at: Offset) -> Tree {
+  claim if succeeds { result.levels == @levels }
+  claim every pages: Pages {
+    if succeeds and pages.agree() {
+      every n: Int {
+        result.byte_at(pages, n) == if n < at { @byte_at(pages, n) } else { 0 }
+      }
+    }
+  }
+
   if @root is none or at >= capacity(@levels) { return self }
   if @levels == 0 and at == 0 {
     pager.release(@root)
@@ -116,7 +128,28 @@ pub fn Tree.clear_from(self, edit pager: Pager, at: Offset) -> Tree {
   } else {
     child_capacity = capacity(@levels - 1)
     cut_slot = at / child_capacity
+    spec before = contents
     for slot in cut_slot..fanout {
+      invariant contents.size == page_size
+      invariant every s in 0..fanout {
+        if s < cut_slot or s >= slot { link_in(contents, s) == link_in(before, s) }
+      }
+
+      invariant every pages: Pages {
+        if pages.agree() {
+          pages.at(@root) == before and every s in cut_slot..slot {
+            every n: Int {
+              subtree(contents, @levels - 1, s).byte_at(pages, n)
+                == if s == cut_slot and n < at % child_capacity {
+                  subtree(before, @levels - 1, s).byte_at(pages, n)
+                } else {
+                  0
+                }
+            }
+          }
+        }
+      }
+
       kept = if slot == cut_slot { at % child_capacity } else { 0 }
       child = @child(contents, slot).clear_from(edit pager, kept)
       set_slot(edit contents, slot, child.root)
@@ -147,6 +180,12 @@ pub fn Tree.has_anything_from(self, file: io.File, at: Offset) -> Bool {
 // Puts the tree in the first slot of a new root.
 pub fn Tree.add_level(self, edit pager: Pager) -> Tree {
   require @levels < max_levels
+  claim if succeeds { result.levels == @levels + 1 }
+  claim every pages: Pages {
+    if succeeds and pages.agree() {
+      every n: Int { result.byte_at(pages, n) == @byte_at(pages, n) }
+    }
+  }
 
   var contents = List.filled(page_size, u8(0))
   set_slot(edit contents, 0, @root)
@@ -156,6 +195,14 @@ pub fn Tree.add_level(self, edit pager: Pager) -> Tree {
 // Undoes `add_level`. Every slot of the root but the first has to be a hole.
 pub fn Tree.remove_level(self, edit pager: Pager) -> Tree {
   require @levels > 0
+  claim if succeeds { result.levels == @levels - 1 }
+  claim every pages: Pages {
+    if succeeds and pages.agree() {
+      every n: Int {
+        result.byte_at(pages, n) == if n < capacity(@levels - 1) { @byte_at(pages, n) } else { 0 }
+      }
+    }
+  }
 
   contents = page.load_or_zeros(pager.file, @root)
   pager.release(@root)
@@ -174,6 +221,11 @@ pub fn Tree.each_page<E>(self, file: io.File, visit: fn(Link, Levels) fails E | 
 }
 
 fn Tree.with_root_page(self, edit pager: Pager, contents: [u8]) -> Tree {
+  claim if succeeds { result.levels == @levels }
+  claim every pages: Pages {
+    if succeeds and pages.agree() { pages.at(result.root) == contents }
+  }
+
   Tree { root: pager.rewrite(@root, contents), levels: @levels }
 }
 
@@ -193,6 +245,13 @@ fn get_slot(contents: [u8], slot: Size) -> Link? {
 }
 
 fn set_slot(edit contents: [u8], slot: Size, link: Link?) {
+  claim contents.size == old contents.size
+  claim if contents.size == page_size {
+    every s in 0..fanout {
+      link_in(contents, s) == if s == slot { link } else { link_in(old contents, s) }
+    }
+  }
+
   contents.store_le64(slot * slot_size, if link is some(to) { u64(to.number) } else { 0 })
   contents.store_le64(slot * slot_size + 8, link?.checksum else 0)
 }
@@ -230,3 +289,17 @@ fn pieces(at: Offset, size: Size, child_capacity: Offset) -> List<Piece> {
 
 // How many bytes the first `count` pieces cover.
 spec fn covered(parts: [Piece], count: Int) -> Int { parts.get(count - 1)?.end else 0 }
+
+// A tree holds what its root page says, even if that's a hole.
+proof fn root_page_decides(tree: Tree, pages: Pages, at: Int) {
+  about tree.byte_at(pages, at)
+  claim if 0 <= at < capacity(tree.levels) {
+    tree.byte_at(pages, at)
+      == if tree.levels == 0 {
+        pages.at(tree.root)[at]
+      } else {
+        subtree(pages.at(tree.root), tree.levels - 1, at / capacity(tree.levels - 1))
+          .byte_at(pages, at % capacity(tree.levels - 1))
+      }
+  }
+}
