@@ -1,8 +1,8 @@
 // A run of bytes of any length: a first page, and overflow pages under an index. Each dossier is a
 // blob, and so are the store's own records.
 //
-// Whatever lies past a blob's end, in its last page or in its index, is always zeros. So extending
-// a blob has nothing to clear.
+// Whatever lies past a blob's end, in its last page or in its index, is always zeros, as each
+// change claims. So extending a blob has nothing to clear.
 import io
 import ./index { Levels, Offset, Tree, capacity }
 import ./page { Damaged, Link, page_size }
@@ -34,6 +34,18 @@ pub spec fn Blob.byte_at(self, pages: Pages, at: Int) -> u8 {
   }
 }
 
+pub spec fn Blob.is_zero_past_end(self, pages: Pages) -> Bool {
+  every n: Int {
+    if n >= @size { @byte_at(pages, n) == 0 }
+  }
+}
+
+pub spec fn Blob.holds(self, pages: Pages, data: [u8]) -> Bool {
+  @size == data.size and every n in 0..data.size { data[n] == @byte_at(pages, n) }
+}
+
+pub proof fn new_blob_is_zeros(pages: Pages) { claim Blob {}.is_zero_past_end(pages) }
+
 pub fn Blob.read(self, file: io.File, at: Offset, size: Size) -> List<u8> {
   require size <= @size - at
   claim if succeeds { result.size == size }
@@ -53,11 +65,36 @@ pub fn Blob.read(self, file: io.File, at: Offset, size: Size) -> List<u8> {
   data
 }
 
-pub fn Blob.read_all(self, file: io.File) -> List<u8> { @read(file, 0, @size) }
+pub fn Blob.read_all(self, file: io.File) -> List<u8> {
+  claim every pages: Pages {
+    if succeeds and pages.agree() { @holds(pages, result) }
+  }
+
+  @read(file, 0, @size)
+}
 
 // A write past the end leaves a hole before it. Writing nothing changes nothing.
 pub fn Blob.write(edit self, edit pager: Pager, at: Offset, data: [u8]) {
   require data.size <= Int.max_value() - at
+  claim if succeeds {
+    @size == if data.is_empty() { old @size } else { max(old @size, at + data.size) }
+  }
+
+  claim every pages: Pages {
+    if succeeds and pages.agree() {
+      every n: Int {
+        @byte_at(pages, n)
+          == if at <= n < at + data.size { data[n - at] } else { (old self).byte_at(pages, n) }
+      }
+    }
+  }
+
+  // The hole before a write past the end reads as zeros, and nothing is left past the new end.
+  claim every pages: Pages {
+    if succeeds and pages.agree() and (old self).is_zero_past_end(pages) {
+      @is_zero_past_end(pages) and every n in old @size..at { @byte_at(pages, n) == 0 }
+    }
+  }
 
   if data.is_empty() { return }
   @extend(edit pager, max(@size, at + data.size))
@@ -78,6 +115,13 @@ pub fn Blob.extend(edit self, edit pager: Pager, size: Offset) {
   claim every pages: Pages {
     if succeeds and pages.agree() {
       every n: Int { @byte_at(pages, n) == (old self).byte_at(pages, n) }
+    }
+  }
+
+  // An extension reads as zeros.
+  claim every pages: Pages {
+    if succeeds and pages.agree() and (old self).is_zero_past_end(pages) {
+      @is_zero_past_end(pages) and every n in old @size..size { @byte_at(pages, n) == 0 }
     }
   }
 
@@ -110,6 +154,10 @@ pub fn Blob.shorten(edit self, edit pager: Pager, size: Offset) {
     }
   }
 
+  claim every pages: Pages {
+    if succeeds and pages.agree() { @is_zero_past_end(pages) }
+  }
+
   @first_page = @first().clear_from(edit pager, size).root
 
   var overflow = @overflow().clear_from(edit pager, max(size - page_size, 0))
@@ -132,12 +180,20 @@ pub fn Blob.shorten(edit self, edit pager: Pager, size: Offset) {
 }
 
 pub fn Blob.replace_all(edit self, edit pager: Pager, data: [u8]) {
+  claim every pages: Pages {
+    if succeeds and pages.agree() { @holds(pages, data) and @is_zero_past_end(pages) }
+  }
+
   @shorten(edit pager, 0)
   @write(edit pager, 0, data)
 }
 
 // Only a faulty engine leaves anything there, and an extension would bring it back.
 pub fn Blob.has_anything_past_end(self, file: io.File) -> Bool {
+  claim every pages: Pages {
+    if succeeds and pages.agree() and not result { @is_zero_past_end(pages) }
+  }
+
   @first().has_anything_from(file, @size)
     or @overflow().has_anything_from(file, max(@size - page_size, 0))
 }

@@ -1,5 +1,7 @@
 // A tree of index pages, whose leaves are data pages. Any subtree may be missing, and then it's a
 // hole. A change returns a new tree, and releases the pages of the old one that it replaced.
+part proofs/index
+
 import io
 import ./page { Damaged, Link, PageNumber, page_size }
 import ./page_contents { Pages }
@@ -88,6 +90,15 @@ pub fn Tree.read_into(self, file: io.File, at: Offset, edit into: [u8]) {
 
 pub fn Tree.write(self, edit pager: Pager, at: Offset, data: [u8]) -> Tree {
   require data.size <= capacity(@levels) - at
+  claim if succeeds { result.levels == @levels }
+  claim every pages: Pages {
+    if succeeds and pages.agree() {
+      every n: Int {
+        result.byte_at(pages, n)
+          == if at <= n < at + data.size { data[n - at] } else { @byte_at(pages, n) }
+      }
+    }
+  }
 
   if data.is_empty() { return self }
   if @levels == 0 and data.size == page_size { return @with_root_page(edit pager, data) }
@@ -96,7 +107,19 @@ pub fn Tree.write(self, edit pager: Pager, at: Offset, data: [u8]) -> Tree {
   if @levels == 0 {
     contents[at..at + data.size].copy_from(data)
   } else {
-    for piece in pieces(at, data.size, capacity(@levels - 1)) {
+    spec before = contents
+    parts = pieces(at, data.size, capacity(@levels - 1))
+    for done, piece in parts {
+      invariant contents.size == page_size
+      invariant every pages: Pages {
+        if pages.agree() {
+          pages.at(@root) == before and every n in 0..capacity(@levels) {
+            byte_below(contents, @levels, pages, n)
+              == if at <= n < at + covered(parts, done) { data[n - at] } else { @byte_at(pages, n) }
+          }
+        }
+      }
+
       child = @child(contents, piece.slot).write(edit pager, piece.at, data[piece.start..piece.end])
       set_slot(edit contents, piece.slot, child.root)
     }
@@ -161,6 +184,14 @@ pub fn Tree.clear_from(self, edit pager: Pager, at: Offset) -> Tree {
 
 // Whether anything from `at` on is a byte other than zero, or a page that lies wholly there.
 pub fn Tree.has_anything_from(self, file: io.File, at: Offset) -> Bool {
+  claim every pages: Pages {
+    if succeeds and pages.agree() and not result {
+      every n: Int {
+        if n >= at { @byte_at(pages, n) == 0 }
+      }
+    }
+  }
+
   if at >= capacity(@levels) { return false }
   root = @root else return false
   if at == 0 { return true }
@@ -171,10 +202,20 @@ pub fn Tree.has_anything_from(self, file: io.File, at: Offset) -> Bool {
   child_capacity = capacity(@levels - 1)
   cut_slot = at / child_capacity
   for slot in cut_slot + 1..fanout {
+    invariant every s in cut_slot + 1..slot { link_in(contents, s) is none }
+
     if get_slot(contents, slot) is not none { return true }
   }
 
-  @child(contents, cut_slot).has_anything_from(file, at % child_capacity)
+  child = @child(contents, cut_slot)
+  has_any = child.has_anything_from(file, at % child_capacity)
+  prove every pages: Pages {
+    if pages.agree() and not has_any {
+      every n in at..capacity(@levels) { byte_below(contents, @levels, pages, n) == 0 }
+    }
+  }
+
+  has_any
 }
 
 // Puts the tree in the first slot of a new root.
@@ -285,21 +326,4 @@ fn pieces(at: Offset, size: Size, child_capacity: Offset) -> List<Piece> {
   }
 
   found
-}
-
-// How many bytes the first `count` pieces cover.
-spec fn covered(parts: [Piece], count: Int) -> Int { parts.get(count - 1)?.end else 0 }
-
-// A tree holds what its root page says, even if that's a hole.
-proof fn root_page_decides(tree: Tree, pages: Pages, at: Int) {
-  about tree.byte_at(pages, at)
-  claim if 0 <= at < capacity(tree.levels) {
-    tree.byte_at(pages, at)
-      == if tree.levels == 0 {
-        pages.at(tree.root)[at]
-      } else {
-        subtree(pages.at(tree.root), tree.levels - 1, at / capacity(tree.levels - 1))
-          .byte_at(pages, at % capacity(tree.levels - 1))
-      }
-  }
 }
