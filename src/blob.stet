@@ -44,6 +44,25 @@ pub spec fn Blob.holds(self, pages: Pages, data: [u8]) -> Bool {
   @size == data.size and every n in 0..data.size { data[n] == @byte_at(pages, n) }
 }
 
+// How many of a blob's links lead to this page.
+pub spec fn Blob.links_to(self, pages: Pages, number: Int) -> Int {
+  @first().links_to(pages, number) + @overflow().links_to(pages, number)
+}
+
+// Whether a change took just the pages that the blob gained, and freed just those that it lost. So
+// it leaked none, and freed none that this blob or any other still reaches.
+pub spec fn Blob.accounts_for(
+  self,
+  before: Blob,
+  pager: Pager,
+  pager_before: Pager,
+  pages: Pages,
+) -> Bool {
+  every n: Int {
+    pager.uses(n) - pager_before.uses(n) == @links_to(pages, n) - before.links_to(pages, n)
+  }
+}
+
 pub proof fn new_blob_is_zeros(pages: Pages) { claim Blob {}.is_zero_past_end(pages) }
 
 pub fn Blob.read(self, file: io.File, at: Offset, size: Size) -> List<u8> {
@@ -96,6 +115,10 @@ pub fn Blob.write(edit self, edit pager: Pager, at: Offset, data: [u8]) {
     }
   }
 
+  claim every pages: Pages {
+    if succeeds and pages.agree() { @accounts_for(old self, pager, old pager, pages) }
+  }
+
   if data.is_empty() { return }
   @extend(edit pager, max(@size, at + data.size))
 
@@ -125,12 +148,24 @@ pub fn Blob.extend(edit self, edit pager: Pager, size: Offset) {
     }
   }
 
+  claim every pages: Pages {
+    if succeeds and pages.agree() { @accounts_for(old self, pager, old pager, pages) }
+  }
+
   var overflow = @overflow()
   while overflow.levels < levels_for(size) {
     invariant overflow.levels <= levels_for(size)
     invariant every pages: Pages {
       if pages.agree() {
         every n: Int { overflow.byte_at(pages, n) == @overflow().byte_at(pages, n) }
+      }
+    }
+
+    invariant every pages: Pages {
+      if pages.agree() {
+        every n: Int {
+          overflow.spare(pager, pages, n) == @overflow().spare(old pager, pages, n)
+        }
       }
     }
 
@@ -158,6 +193,15 @@ pub fn Blob.shorten(edit self, edit pager: Pager, size: Offset) {
     if succeeds and pages.agree() { @is_zero_past_end(pages) }
   }
 
+  claim every pages: Pages {
+    if succeeds and pages.agree() { @accounts_for(old self, pager, old pager, pages) }
+  }
+
+  // An empty blob has no pages, so it can be dropped.
+  claim every pages: Pages {
+    if succeeds and pages.agree() and size == 0 { self == Blob {} }
+  }
+
   @first_page = @first().clear_from(edit pager, size).root
 
   var overflow = @overflow().clear_from(edit pager, max(size - page_size, 0))
@@ -172,6 +216,15 @@ pub fn Blob.shorten(edit self, edit pager: Pager, size: Offset) {
       }
     }
 
+    invariant every pages: Pages {
+      if pages.agree() {
+        not overflow.has_page_from(pages, max(size - page_size, 0)) and every n: Int {
+          overflow.spare(pager, pages, n) - @first().links_to(pages, n)
+            == (old pager).uses(n) - (old self).links_to(pages, n)
+        }
+      }
+    }
+
     overflow = overflow.remove_level(edit pager)
   }
 
@@ -182,6 +235,10 @@ pub fn Blob.shorten(edit self, edit pager: Pager, size: Offset) {
 pub fn Blob.replace_all(edit self, edit pager: Pager, data: [u8]) {
   claim every pages: Pages {
     if succeeds and pages.agree() { @holds(pages, data) and @is_zero_past_end(pages) }
+  }
+
+  claim every pages: Pages {
+    if succeeds and pages.agree() { @accounts_for(old self, pager, old pager, pages) }
   }
 
   @shorten(edit pager, 0)

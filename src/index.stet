@@ -50,6 +50,52 @@ pub spec fn Tree.byte_at(self, pages: Pages, at: Int) -> u8 {
   subtree(pages.at(@root), @levels - 1, at / child_capacity).byte_at(pages, at % child_capacity)
 }
 
+// How many of a tree's links lead to this page, counting the one to its root.
+pub spec fn Tree.links_to(self, pages: Pages, number: Int) -> Int {
+  decreases (@levels, fanout + 1)
+  claim result >= 0
+
+  root = @root else return 0
+  Int(root.number == number) + links_in_slots(pages.at(root), @levels, pages, number, fanout)
+}
+
+// The same for the subtrees in the first few slots of a root page that has these contents.
+spec fn links_in_slots(
+  contents: [u8],
+  levels: Levels,
+  pages: Pages,
+  number: Int,
+  slots: Int,
+) -> Int {
+  decreases (levels, slots)
+  claim result >= 0
+
+  if levels == 0 or not 0 < slots <= fanout { return 0 }
+  links_in_slots(contents, levels, pages, number, slots - 1)
+    + subtree(contents, levels - 1, slots - 1).links_to(pages, number)
+}
+
+// 1 for a page that's in use and that the tree doesn't reach, and below 0 for a free one that it
+// does. A change that keeps this the same leaks no page, and frees none that this or any other tree
+// reaches.
+pub spec fn Tree.spare(self, pager: Pager, pages: Pages, number: Int) -> Int {
+  pager.uses(number) - @links_to(pages, number)
+}
+
+// Whether a tree has a page that lies wholly at or after this offset.
+pub spec fn Tree.has_page_from(self, pages: Pages, at: Int) -> Bool {
+  decreases @levels
+
+  if @root is none or at >= capacity(@levels) { return false }
+  if at <= 0 { return true }
+  if @levels == 0 { return false }
+
+  child_capacity = capacity(@levels - 1)
+  cut_slot = at / child_capacity
+  (any slot in cut_slot + 1..fanout { link_in(pages.at(@root), slot) is not none })
+    or subtree(pages.at(@root), @levels - 1, cut_slot).has_page_from(pages, at % child_capacity)
+}
+
 spec fn subtree(contents: [u8], levels: Levels, slot: Int) -> Tree {
   Tree { root: link_in(contents, slot), levels }
 }
@@ -100,6 +146,12 @@ pub fn Tree.write(self, edit pager: Pager, at: Offset, data: [u8]) -> Tree {
     }
   }
 
+  claim every pages: Pages {
+    if succeeds and pages.agree() {
+      every n: Int { result.spare(pager, pages, n) == @spare(old pager, pages, n) }
+    }
+  }
+
   if data.is_empty() { return self }
   if @levels == 0 and data.size == page_size { return @with_root_page(edit pager, data) }
 
@@ -116,6 +168,15 @@ pub fn Tree.write(self, edit pager: Pager, at: Offset, data: [u8]) -> Tree {
           pages.at(@root) == before and every n in 0..capacity(@levels) {
             byte_below(contents, @levels, pages, n)
               == if at <= n < at + covered(parts, done) { data[n - at] } else { @byte_at(pages, n) }
+          }
+        }
+      }
+
+      invariant every pages: Pages {
+        if pages.agree() {
+          every n: Int {
+            pager.uses(n) - links_below(contents, @levels, pages, n)
+              == (old pager).uses(n) - links_below(before, @levels, pages, n)
           }
         }
       }
@@ -137,6 +198,17 @@ pub fn Tree.clear_from(self, edit pager: Pager, at: Offset) -> Tree {
         result.byte_at(pages, n) == if n < at { @byte_at(pages, n) } else { 0 }
       }
     }
+  }
+
+  claim every pages: Pages {
+    if succeeds and pages.agree() {
+      every n: Int { result.spare(pager, pages, n) == @spare(old pager, pages, n) }
+    }
+  }
+
+  claim if succeeds and at == 0 { result.root is none }
+  claim every pages: Pages {
+    if succeeds and pages.agree() { not result.has_page_from(pages, at) }
   }
 
   if @root is none or at >= capacity(@levels) { return self }
@@ -170,6 +242,26 @@ pub fn Tree.clear_from(self, edit pager: Pager, at: Offset) -> Tree {
                 }
             }
           }
+        }
+      }
+
+      invariant every pages: Pages {
+        if pages.agree() {
+          every n: Int {
+            pager.uses(n) - links_below(contents, @levels, pages, n)
+              == (old pager).uses(n) - links_below(before, @levels, pages, n)
+          }
+        }
+      }
+
+      invariant if at == 0 {
+        every n in 0..slot * slot_size { contents[n] == 0 }
+      }
+
+      invariant every s in cut_slot + 1..slot { link_in(contents, s) is none }
+      invariant every pages: Pages {
+        if pages.agree() and slot > cut_slot {
+          not subtree(contents, @levels - 1, cut_slot).has_page_from(pages, at % child_capacity)
         }
       }
 
@@ -228,12 +320,18 @@ pub fn Tree.add_level(self, edit pager: Pager) -> Tree {
     }
   }
 
+  claim every pages: Pages {
+    if succeeds and pages.agree() {
+      every n: Int { result.spare(pager, pages, n) == @spare(old pager, pages, n) }
+    }
+  }
+
   var contents = List.filled(page_size, u8(0))
   set_slot(edit contents, 0, @root)
   Tree { root: pager.store(contents), levels: @levels + 1 }
 }
 
-// Undoes `add_level`. Every slot of the root but the first has to be a hole.
+// Undoes `add_level`. It leaks no page as long as every slot of the root but the first is a hole.
 pub fn Tree.remove_level(self, edit pager: Pager) -> Tree {
   require @levels > 0
   claim if succeeds { result.levels == @levels - 1 }
@@ -241,6 +339,15 @@ pub fn Tree.remove_level(self, edit pager: Pager) -> Tree {
     if succeeds and pages.agree() {
       every n: Int {
         result.byte_at(pages, n) == if n < capacity(@levels - 1) { @byte_at(pages, n) } else { 0 }
+      }
+    }
+  }
+
+  claim every pages: Pages {
+    every at in 0..=capacity(@levels - 1) {
+      if succeeds and pages.agree() and not @has_page_from(pages, at) {
+        not result.has_page_from(pages, at)
+          and every n: Int { result.spare(pager, pages, n) == @spare(old pager, pages, n) }
       }
     }
   }
@@ -265,6 +372,18 @@ fn Tree.with_root_page(self, edit pager: Pager, contents: [u8]) -> Tree {
   claim if succeeds { result.levels == @levels }
   claim every pages: Pages {
     if succeeds and pages.agree() { pages.at(result.root) == contents }
+  }
+
+  claim if succeeds and contents.all(byte => byte == 0) { result.root is none }
+  claim every pages: Pages {
+    if succeeds and pages.agree() {
+      every n: Int {
+        result.spare(pager, pages, n)
+          == @spare(old pager, pages, n)
+            + links_below(pages.at(@root), @levels, pages, n)
+            - links_below(contents, @levels, pages, n)
+      }
+    }
   }
 
   Tree { root: pager.rewrite(@root, contents), levels: @levels }
@@ -293,8 +412,19 @@ fn set_slot(edit contents: [u8], slot: Size, link: Link?) {
     }
   }
 
+  claim every n in 0..contents.size {
+    if slot * slot_size <= n < (slot + 1) * slot_size {
+      link is not none or contents[n] == 0
+    } else {
+      contents[n] == (old contents)[n]
+    }
+  }
+
+  claim if contents.size == page_size { counts_follow_slot(old contents, contents, slot) }
+
   contents.store_le64(slot * slot_size, if link is some(to) { u64(to.number) } else { 0 })
   contents.store_le64(slot * slot_size + 8, link?.checksum else 0)
+  proof if contents.size == page_size { one_slot_changes(old contents, contents, slot) }
 }
 
 // The bytes `start..end` of a read or a write belong at `at` in the child that's in `slot`.

@@ -13,6 +13,9 @@ pub type Pager { pub readonly file: io.File, pub readonly space: Space }
     every n: Int { @space.committed.has(n) == (old @space).committed.has(n) }
   }
 
+// 1 if this page is in use, and otherwise 0, to compare with the number of links that lead to it.
+pub spec fn Pager.uses(self, number: Int) -> Int { Int(@space.used.has(number)) }
+
 // Takes over a file whose last commit uses these pages, and cuts off what follows the last of them.
 pub fn Pager.new(take file: io.File, committed: BitSet) -> Pager {
   claim never uses files except [files.read, io.File.resize]
@@ -58,6 +61,12 @@ pub fn Pager.store(edit self, contents: [u8]) -> Link? {
       and any io.File.write_at(_, at, _) returned _ { at == link.number * page_size }
   }
 
+  claim if succeeds {
+    every n: Int {
+      @uses(n) == (old self).uses(n) + Int(result is some(link) and link.number == n)
+    }
+  }
+
   claim if succeeds { (result is none) == contents.all(byte => byte == 0) }
   claim if succeeds and result is none { identical(@space, old @space) }
 
@@ -68,6 +77,12 @@ pub fn Pager.store(edit self, contents: [u8]) -> Link? {
 }
 
 pub fn Pager.release(edit self, link: Link?) {
+  claim if succeeds {
+    every n: Int {
+      @uses(n) == (old self).uses(n) - Int(link is some(to) and to.number == n)
+    }
+  }
+
   some(Link { number, .. }) = link else return
   if not @space.used.has(number) {
     fail Damaged { problem: "page {number} is in use but marked as free" }
