@@ -3,6 +3,7 @@
 //
 // Whatever lies past a blob's end, in its last page or in its index, is always zeros, as each
 // change claims. So extending a blob has nothing to clear.
+import bitset { BitSet }
 import io
 import ./index { Levels, Offset, Tree, capacity }
 import ./page { Damaged, Link, page_size }
@@ -263,6 +264,19 @@ pub fn Blob.each_page<E>(
 ) {
   @first().each_page(file, visit)
   @overflow().each_page(file, visit)
+}
+
+pub fn Blob.page_numbers(self, file: io.File) -> BitSet {
+  claim every pages: Pages {
+    if succeeds and pages.agree() {
+      every n: Int { result.has(n) == (@links_to(pages, n) > 0) }
+    }
+  }
+
+  var found = BitSet.new()
+  @first().add_pages_to(file, edit found)
+  @overflow().add_pages_to(file, edit found)
+  found
 }
 
 fn Blob.first(self) -> Tree { Tree { root: @first_page, levels: 0 } }

@@ -2,6 +2,7 @@
 // hole. A change returns a new tree, and releases the pages of the old one that it replaced.
 part proofs/index
 
+import bitset { BitSet }
 import io
 import ./page { Damaged, Link, PageNumber, page_size }
 import ./page_contents { Pages }
@@ -366,6 +367,37 @@ pub fn Tree.each_page<E>(self, file: io.File, visit: fn(Link, Levels) fails E | 
 
   contents = page.load(file, root)
   for slot in 0..fanout { @child(contents, slot).each_page(file, visit) }
+}
+
+// Adds the number of each page that the tree reaches. A proof can't follow `each_page` to do this.
+pub fn Tree.add_pages_to(self, file: io.File, edit found: BitSet) {
+  claim every pages: Pages {
+    if succeeds and pages.agree() {
+      every n: Int {
+        found.has(n) == ((old found).has(n) or @links_to(pages, n) > 0)
+      }
+    }
+  }
+
+  root = @root else return
+  found.add(root.number)
+  if @levels == 0 { return }
+
+  contents = page.load(file, root)
+  for slot in 0..fanout {
+    invariant every pages: Pages {
+      if pages.agree() {
+        pages.at(root) == contents and every n: Int {
+          found.has(n)
+            == ((old found).has(n)
+              or n == root.number
+              or links_in_slots(contents, @levels, pages, n, slot) > 0)
+        }
+      }
+    }
+
+    @child(contents, slot).add_pages_to(file, edit found)
+  }
 }
 
 fn Tree.with_root_page(self, edit pager: Pager, contents: [u8]) -> Tree {
