@@ -100,6 +100,7 @@ pub fn Pager.commit(edit self, record: [u8]) {
   // What the commit released becomes free only once the commit is on the disk.
   claim if fails { identical(@space, old @space) }
   claim if succeeds { header.publish returned _ }
+  claim before header.publish(_, published) { published == record }
   claim if succeeds {
     every n: Int { @space.committed.has(n) == (old @space).used.has(n) }
   }

@@ -8,7 +8,8 @@ import ./catalog { Catalog, Item }
 import ./header
 import ./index { Offset }
 import ./page { Damaged }
-import ./page_map { PageMap }
+import ./page_contents { Pages }
+import ./page_map { PageMap, marks }
 import ./pager { Pager }
 
 data CommitRecord { catalog: Blob = Blob {}, page_map: Blob = Blob {} }
@@ -67,12 +68,37 @@ pub type Store {
   // catalog, so the store has to be dropped and opened again.
   pub readonly is_half_changed: Bool = false,
 }
+  claim every method except [commit] { identical(@page_map, old @page_map) }
 
 // This also recovers from a crash, if there was one.
 pub fn Store.open(path: Path) -> Store {
   // Pages are cut off or reused only under the lock, and once no older header leads to them.
   claim before header.recover(_) { io.File.lock(shared: false) returned _ }
   claim before Pager.new(_, _) { header.recover returned _ }
+
+  // The pages that count as committed are just those that the last commit's page map marks.
+  claim before Pager.new(_, committed) {
+    last header.recover returned saved
+      and bytes.try_decode<CommitRecord>(saved) is some(record)
+      and every pages: Pages {
+        if pages.agree() {
+          every n: Int { committed.has(n) == marks(record.page_map, pages, n) }
+        }
+      }
+  }
+
+  claim if succeeds {
+    any Pager.new(_, committed) returned _ {
+      every n: Int {
+        result.pager.space.committed.has(n) == committed.has(n)
+          and result.pager.space.used.has(n) == committed.has(n)
+      }
+    }
+  }
+
+  claim every pages: Pages {
+    if succeeds and pages.agree() { result.page_map.is_current(pages) }
+  }
 
   file = io.open_to_write(path, create: false)
   file.lock()
@@ -124,6 +150,23 @@ pub fn Store.delete(edit self, item: Item) {
 pub fn Store.commit(edit self) {
   require not @is_half_changed
   claim if succeeds { header.publish returned _ }
+
+  // The record leads to a page map that marks every page in use, so the next writer keeps them all.
+  claim before Pager.commit(pager, saved) {
+    bytes.try_decode<CommitRecord>(saved) is some(record) and every pages: Pages {
+      if pages.agree() and (old @page_map).is_current(pages) {
+        every n: Int {
+          if pager.space.used.has(n) { marks(record.page_map, pages, n) }
+        }
+      }
+    }
+  }
+
+  claim every pages: Pages {
+    if succeeds and pages.agree() and (old @page_map).is_current(pages) {
+      @page_map.is_current(pages)
+    }
+  }
 
   @is_half_changed = true
   @catalog.save(edit @pager)
