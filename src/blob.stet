@@ -64,8 +64,6 @@ pub spec fn Blob.accounts_for(
   }
 }
 
-pub proof fn new_blob_is_zeros(pages: Pages) { claim Blob {}.is_zero_past_end(pages) }
-
 pub fn Blob.read(self, file: io.File, at: Offset, size: Size) -> List<u8> {
   require size <= @size - at
   claim if succeeds { result.size == size }
@@ -199,15 +197,14 @@ pub fn Blob.shorten(edit self, edit pager: Pager, size: Offset) {
   }
 
   // An empty blob has no pages, so it can be dropped.
-  claim every pages: Pages {
-    if succeeds and pages.agree() and size == 0 { self == Blob {} }
-  }
+  claim if succeeds and size == 0 { self == Blob {} }
 
   @first_page = @first().clear_from(edit pager, size).root
 
   var overflow = @overflow().clear_from(edit pager, max(size - page_size, 0))
   while overflow.levels > levels_for(size) {
     invariant overflow.levels >= levels_for(size)
+    invariant if size == 0 { overflow.root is none }
     invariant every pages: Pages {
       if pages.agree() {
         every n: Int {

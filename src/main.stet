@@ -2,8 +2,11 @@ import cli
 import io
 import system
 import ./audit
+import ./blob { Blob }
+import ./catalog { Catalog }
 import ./command { Command, Paths }
 import ./header
+import ./page_contents { Pages }
 import ./pager { Pager }
 import ./session
 import ./store { Store }
@@ -27,6 +30,26 @@ claim never uses header.publish except [Pager.commit]
 claim never uses Pager.commit except [Store.commit]
 claim never uses header.recover except [Store.open]
 claim never uses Pager.new except [Store.open]
+
+// No command files a dossier that has anything past its end, unless it was given such a dossier.
+claim before Catalog.put(_, _, _, dossier) inside Store.create,
+  Store.write,
+  Store.shorten,
+  Store.extend {
+    every pages: Pages {
+      if pages.agree()
+          and every Catalog.find returned found {
+            found is not some(was) or was.is_zero_past_end(pages)
+          } {
+        dossier.is_zero_past_end(pages)
+      }
+    }
+  }
+
+// No dossier is removed while it still has pages, which would never be freed.
+claim before Catalog.remove(_, _, item) inside Store.delete {
+  last Catalog.put(_, _, emptied, dossier) returned _ and emptied == item and dossier == Blob {}
+}
 
 // Keeps a museum's provenance dossiers in one crash-safe file.
 data Options {
