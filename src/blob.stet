@@ -18,6 +18,8 @@ pub fn levels_for(size: Offset) -> Levels {
   claim (result == 0) == (size <= page_size)
   claim size <= page_size + capacity(result)
   claim if result > 1 { size > page_size + capacity(result - 1) }
+  claim never panics
+  claim terminates
 
   if size <= page_size { return 0 }
 

@@ -119,6 +119,8 @@ pub fn Pager.roll_back(edit self) {
     }
   }
 
+  claim every n: Int { @space.used.has(n) == (old @space).committed.has(n) }
+
   @space = Space.new(@space.committed)
   trim(@file, @space)
 }

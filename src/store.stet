@@ -47,6 +47,8 @@ pub data View { file: read io.File, catalog: read Catalog, page_map: Blob }
 
 // Reads the last commit, and never writes to the file.
 pub fn inspect<T: Owned, E>(path: Path, look: fn(View) -> T fails E) -> T {
+  claim before header.last_record(_) { io.File.lock returned _ }
+
   file = io.open(path)
   file.lock(shared: true)
   record = CommitRecord.decode(header.last_record(file))
@@ -69,6 +71,14 @@ pub type Store {
   pub readonly is_half_changed: Bool = false,
 }
   claim every method except [commit] { identical(@page_map, old @page_map) }
+
+  // A commit that failed may still be on the disk, so from then on no page is written or cut off.
+  // `change` is private, and it's covered as a part of each method that calls it.
+  claim every method except [change] {
+    if old @is_half_changed {
+      @is_half_changed and io.File.write_at never called and io.File.resize never called
+    }
+  }
 
 // This also recovers from a crash, if there was one.
 pub fn Store.open(path: Path) -> Store {
@@ -150,6 +160,7 @@ pub fn Store.delete(edit self, item: Item) {
 pub fn Store.commit(edit self) {
   require not @is_half_changed
   claim if succeeds { header.publish returned _ }
+  claim @is_half_changed == fails
 
   // The record leads to a page map that marks every page in use, so the next writer keeps them all.
   claim before Pager.commit(pager, saved) {
