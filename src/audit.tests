@@ -24,10 +24,14 @@ test "every page of the file is accounted for" {
   expect check_store("store") == Report { dossiers: 1, pages, bookkeeping_pages: 5, free_pages: 6 }
 }
 
+fn read_vase() -> List<u8> {
+  store.inspect("store", view => view.dossier("vase").read_all(view.file))
+}
+
 fn expect_right_contents() {
   deleted = store.inspect("store", view => view.catalog.find(view.file, "deleted"))
   expect deleted is none
-  contents = store.inspect("store", view => view.dossier("vase").read_all(view.file))
+  contents = read_vase()
   expect contents == scan.bytes
 }
 
@@ -45,4 +49,44 @@ test "damage to any page is reported, or else does no harm" {
 
   // These are the vase's three pages, the catalog's two and the page map. A header has a spare.
   expect reports == 6
+}
+
+type Damage = flipped_byte | zeroed | replaced_by_next | cut_off
+
+fn damage_page(number: Int, damage: Damage) {
+  intact = io.read("store")
+  file = io.open_to_write("store")
+  at = number * page_size
+  match damage {
+    :flipped_byte => file.write_at(at + 20, [~intact[at + 20]])
+    :zeroed => file.write_at(at, List.filled(page_size, u8(0)))
+    :replaced_by_next => file.write_at(at, intact[(at + page_size) % intact.size..][..page_size])
+    :cut_off => file.resize(at + 100)
+  }
+}
+
+// A writer copies pages and gives them new checksums, so it could hide their damage for good.
+test "a writer never passes damage off as good bytes" {
+  make_store()
+  expect io.read("store").size == 14 * page_size
+  damage_page(each(0..14), each(Damage.all))
+
+  var expected = copy scan.bytes
+  {
+    var writer = Store.open("store")
+    writer.write("vase", 1, "!")
+    writer.shorten("vase", 5000)
+    writer.extend("vase", 6000)
+    writer.commit()
+    expected = concat(["s!", scan[2..5000], List.filled(1000, u8(0))])
+  } catch Damaged(_) {
+    expect check_store("store") fails Damaged { .. }
+  }
+
+  contents = read_vase() catch Damaged(_) {
+    expect check_store("store") fails Damaged { .. }
+    return
+  }
+
+  expect contents == expected
 }

@@ -42,3 +42,13 @@ test "a name may be longer than a page, and removing it gives every page back" {
   catalog.save(edit pager)
   expect pager.space.used.is_empty()
 }
+
+test "a directory or a bucket that isn't one is reported" {
+  var pager = empty_pager(), garbage = Blob {}
+  garbage.write(edit pager, 0, [0xff, 0xff, 0xff])
+  expect Catalog.load(pager.file, garbage) fails Damaged { .. }
+
+  var catalog = Catalog.load(pager.file, Blob {})
+  catalog.directory.buckets[bucket_of("vase")] = garbage
+  expect catalog.find(pager.file, "vase") fails Damaged { .. }
+}

@@ -22,3 +22,7 @@ test "the map reads back as the pages in use, and an empty one takes none" {
   save_and_compare(edit map, edit pager)
   expect pager.space.used.is_empty()
 }
+
+test "a map that isn't whole pages is reported" {
+  expect PageMap.load(empty_pager().file, Blob { size: 8 }) fails Damaged { .. }
+}

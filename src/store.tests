@@ -64,6 +64,14 @@ test "a write that fills the disk ends the writer, and spoils nothing" {
   expect io.read("store").size == size
 }
 
+test "a header whose record can't be read is reported, and the file keeps its pages" {
+  _ = store_with_vase()
+  header.publish(io.open_to_write("store"), [0xff, 0xff, 0xff])
+  pages = copy io.read("store")[header_pages * page_size..]
+  expect Store.open("store") fails Damaged { problem: "its header can't be read" }
+  expect io.read("store")[header_pages * page_size..] == pages
+}
+
 // These commit the mistakes that a faulty engine would make.
 test "an audit finds a page that's free too early" {
   var store = store_with_vase()
