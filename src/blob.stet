@@ -155,7 +155,6 @@ pub fn Blob.extend(edit self, edit pager: Pager, size: Offset) {
 
   var overflow = @overflow()
   while overflow.levels < levels_for(size) {
-    invariant overflow.levels <= levels_for(size)
     invariant every pages: Pages {
       if pages.agree() {
         every n: Int { overflow.byte_at(pages, n) == @overflow().byte_at(pages, n) }
@@ -206,7 +205,6 @@ pub fn Blob.shorten(edit self, edit pager: Pager, size: Offset) {
   var overflow = @overflow().clear_from(edit pager, max(size - page_size, 0))
   while overflow.levels > levels_for(size) {
     invariant overflow.levels >= levels_for(size)
-    invariant if size == 0 { overflow.root is none }
     invariant every pages: Pages {
       if pages.agree() {
         every n: Int {

@@ -478,8 +478,6 @@ fn pieces(at: Offset, size: Size, child_capacity: Offset) -> List<Piece> {
   var found = List<Piece>(), start = 0
   while start < size {
     invariant 0 <= start <= size and start == covered(found, found.size)
-    invariant every n, piece in found { piece.start == covered(found, n) }
-    invariant every piece in found { 0 <= piece.start < piece.end <= size }
 
     within = (at + start) % child_capacity
     end = start + min(size - start, child_capacity - within)

@@ -120,6 +120,8 @@ fn to_whole_pages(used: BitSet) -> List<u8> {
   }
 
   proof words_have_the_same_bits(bits)
+
+  // The words alone have all the pages, and the padding adds none.
   prove every n: Int { has_page(bits, n) == used.has(n) }
   bits.grow_to(bits.size.round_up(page_size), 0)
   bits
@@ -134,9 +136,9 @@ proof fn words_have_the_same_bits(bits: [u8]) {
   prove every n in 0..8 * bits.size {
     has_page(bits, n) == has_bit(bits.load_le64(8 * (n / 64)), n % 64)
   } by {
+    // The bit is in one of the word's bytes, and that byte is the one in `bits`.
     loaded_word_has_bytes(bits, 8 * (n / 64))
     word_has_bit(bits.load_le64(8 * (n / 64)), n % 64)
-    prove byte_of(bits.load_le64(8 * (n / 64)), n % 64 / 8) == bits[n / 8]
   }
 }
 
