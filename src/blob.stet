@@ -53,7 +53,7 @@ pub spec fn Blob.links_to(self, pages: Pages, number: Int) -> Int {
 }
 
 // Whether a change took just the pages that the blob gained, and freed just those that it lost. So
-// it leaked none, and freed none that this blob or any other still reaches.
+// it leaked none, and if each page had one owner, it freed none that any blob still reaches.
 pub spec fn Blob.accounts_for(
   self,
   before: Blob,

@@ -77,8 +77,8 @@ spec fn links_in_slots(
 }
 
 // 1 for a page that's in use and that the tree doesn't reach, and below 0 for a free one that it
-// does. A change that keeps this the same leaks no page, and frees none that this or any other tree
-// reaches.
+// does. A change that keeps this the same takes just the pages that the tree gains, and frees just
+// those that it loses.
 pub spec fn Tree.spare(self, pager: Pager, pages: Pages, number: Int) -> Int {
   pager.uses(number) - @links_to(pages, number)
 }
