@@ -166,6 +166,7 @@ fn View.summary(self) -> (Int, List<(Text, Text)>) {
 
 test "a commit is all there or all gone, wherever it fails, when the page map has two pages" {
   set_time_limit(120s)
+  run_as_written()  // The tests above try damaged arguments, on far smaller files.
   change = each(MapChange.all)
   var store = store_whose_map(change)
   (old_map_size, old_dossiers) = inspect_unlocked()
