@@ -79,3 +79,13 @@ test "two commands at once act as if one ran after the other" with scenarios {
   second = each("museum shorten vase 5", "museum delete urn", "museum read vase --hex")
   with_store(() => check_concurrent(first, second, reads: reads))
 }
+
+test "what a reader has seen of a killed commit is still so after a power cut" with scenarios {
+  with_store(() => {
+    _ = simulate(only: [:crash], () => run_command("museum delete urn"))
+
+    listed = run_command("museum list")
+    main_host().power_loss()
+    expect run_command("museum list") == listed
+  })
+}
