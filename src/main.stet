@@ -31,6 +31,10 @@ claim never uses Pager.commit except [Store.commit]
 claim never uses header.recover except [Store.open]
 claim never uses Pager.new except [Store.open]
 
+// A killed writer's header may be only in memory. No command reads the store without syncing it
+// first, so none shows or builds on a commit that a power cut could still take back.
+claim before io.File.read_exact(_, _, _) { io.File.sync called }
+
 // No command files a dossier that has anything past its end, unless it was given such a dossier.
 claim before Catalog.put(_, _, _, dossier) inside Store.create,
   Store.write,
