@@ -25,7 +25,9 @@
   refuses the store itself, whose free pages may hold deleted contents.
 - The first line that fails ends a session. That, or input that ends with changes pending, discards
   what wasn't committed and exits with 1. A session can't run `init`, `check` or `session`.
-- A commit that's killed or fails before it's reported may still have happened, as a whole.
+- A commit that's killed or fails before it's reported may still have happened, as a whole. Any
+  command that reads the store then says for good whether it did, unless the disk failed a sync.
+  After that, only a writer settles it, and a session with no input will do.
 - A store has one writer or many readers at a time, and the others wait with no limit. A session is
   a writer until it ends, so a command on the same store mustn't be piped into it.
 - Free pages at the end of the file are given back when a writer next opens it, or rolls back.

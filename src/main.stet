@@ -16,6 +16,7 @@ claim never uses files except [
   files.read,
   io.open_to_write,
   io.File.lock,
+  io.File.sync,
   io.sync_parent,
   header.create_file,
   header.publish,

@@ -47,10 +47,16 @@ pub data View { file: read io.File, catalog: read Catalog, page_map: Blob }
 
 // Reads the last commit, and never writes to the file.
 pub fn inspect<T: Owned, E>(path: Path, look: fn(View) -> T fails E) -> T {
+  claim before io.File.sync(_) { io.File.lock returned _ }
   claim before header.last_record(_) { io.File.lock returned _ }
 
   file = io.open(path)
   file.lock(shared: true)
+
+  // If the last writer was killed, its header may only be in memory. A disk that can't be written
+  // or synced at all has nothing waiting there.
+  file.sync() catch io.Error { reason: :read_only | :invalid | :unsupported, .. } {}
+
   record = CommitRecord.decode(header.last_record(file))
   catalog = Catalog.load(file, record.catalog)
   look(View { file, catalog, page_map: record.page_map })

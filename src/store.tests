@@ -64,6 +64,15 @@ test "a write that fills the disk ends the writer, and spoils nothing" {
   expect io.read("store").size == size
 }
 
+test "a store can be read on a disk that can't be synced, but not past a sync that fails" {
+  _ = store_with_vase()
+  Disk.sync_yielding.answer_next(:failed(each(:read_only, :invalid, :unsupported)))
+  expect inspect("store", view => view.text_of("vase")) == "Duke"
+
+  Fs.failing_syncs = 1
+  expect inspect("store", view => view.text_of("vase")) fails io.Error { .. }
+}
+
 test "a header whose record can't be read is reported, and the file keeps its pages" {
   _ = store_with_vase()
   header.publish(io.open_to_write("store"), [0xff, 0xff, 0xff])
