@@ -1,7 +1,9 @@
 // These tests kill the real main, fail its disk, cut its power and run two copies of it at once.
 import server/scenarios {
-  becomes_true, check_all_or_nothing, check_concurrent, main_host, run_command, start_command,
+  CommandResult, becomes_true, check_all_or_nothing, check_concurrent, main_host, run_command,
+  start_command,
 }
+import sim
 import ./main
 
 // Between them, these print all that the store holds.
@@ -87,5 +89,27 @@ test "what a reader has seen of a killed commit is still so after a power cut" w
     listed = run_command("museum list")
     main_host().power_loss()
     expect run_command("museum list") == listed
+  })
+}
+
+// A header whose sync failed reads back only until the system drops it from memory.
+test "the store survives a recovery during which the system forgets a failed write" with scenarios {
+  with_store(() => {
+    // The last four changes that this command makes are the write and the sync of each header.
+    main_host().edit_disk(disk => disk.failing_changes = [each(7..=10)])
+    expect run_command("museum delete urn").exit_code == 1
+
+    // This fills pages that the deletion freed, and never commits.
+    script = "write vase 0 --text {"x".repeat(40_000)}\n"
+    operation = each(1..=50)
+    (_, forgotten) = sim.pause_at_file_operation(
+      operation,
+      1m,
+      () => run_command("museum session", input: script),
+      _ => main_host().edit_disk(disk => disk.drop_cache()),
+    )
+
+    if operation == 50 { expect forgotten is none }  // So no operation was left out.
+    expect run_command("museum read vase 0 8") == CommandResult { stdout: "vasevase" }
   })
 }
