@@ -118,6 +118,14 @@ pub fn recover(file: io.File) -> List<u8> {
     after io.File.write_at(_, _, _) returned _ { io.File.sync returned _ }
   }
 
+  // Whenever the copy that it leaves alone was read, it had that record too.
+  claim if succeeds {
+    any io.File.write_at(_, at, _) returned _ {
+      any read_copy(_, from) returned _ { from != at }
+        and every read_copy(_, from) returned found { from == at or found?.record == result }
+    }
+  }
+
   // If the last writer was killed, the copy that we'd fall back on may only be in memory.
   file.sync()
   record = last_record(file)
