@@ -63,9 +63,10 @@ pub fn create_file(path: Path, record: [u8]) {
 // Returns the record of the last commit.
 pub fn last_record(file: io.File) -> List<u8> {
   if read_copy(file, primary_at) is some(primary) { return primary.record }
-  read_copy(file, backup_at)?.record
-    else fail Damaged { problem: "it has no header, or isn't a store" }
+  read_copy(file, backup_at)?.record else fail no_header()
 }
+
+fn no_header() -> Damaged { Damaged { problem: "it has no header, or isn't a store" } }
 
 pub fn publish(file: io.File, record: [u8]) {
   // It changes nothing but the header pages, and so no page that a link leads to.
@@ -92,8 +93,11 @@ pub fn publish(file: io.File, record: [u8]) {
   }
 
   file.sync()
-  write_copy(file, backup_at, record)
-  write_copy(file, primary_at, record)  // Readers prefer this one, so here the commit happens.
+  serial = read_copy(file, primary_at)?.serial else 0
+  write_copy(file, backup_at, record, serial +% 1)
+
+  // Readers prefer this one, so here the commit happens.
+  write_copy(file, primary_at, record, serial +% 2)
 }
 
 // Returns the record of the last commit, once both copies have it on the disk. A writer has to
@@ -110,10 +114,18 @@ pub fn recover(file: io.File) -> List<u8> {
   claim before io.File.write_at(_, at, written) {
     (at == primary_at or at == backup_at)
       and written.size == page_size
-      and any last_record(_) returned record { decode(written)?.record == record }
+      and any read_copy(_, from) returned some(kept) {
+        from != at and decode(written)?.record == kept.record
+      }
   }
 
-  claim if succeeds { last last_record returned record and result == record }
+  // As for a reader, that's the primary's record, unless the primary is torn or damaged.
+  claim if succeeds {
+    any read_copy(_, from) returned primary {
+      from == primary_at and (primary is none or primary?.record == result)
+    }
+  }
+
   claim if succeeds {
     after io.File.write_at(_, _, _) returned _ { io.File.sync returned _ }
   }
@@ -126,12 +138,16 @@ pub fn recover(file: io.File) -> List<u8> {
     }
   }
 
-  // If the last writer was killed, the copy that we'd fall back on may only be in memory.
-  file.sync()
-  record = last_record(file)
+  file.sync()  // If the last writer was killed, the copy that we keep may only be in memory.
 
-  write_copy(file, doubtful_at(read_copy(file, primary_at), read_copy(file, backup_at)), record)
-  record
+  // Each is read just once, since a copy whose sync failed may go back to its old bytes at any
+  // time.
+  primary = read_copy(file, primary_at)
+  backup = read_copy(file, backup_at)
+  at = doubtful_at(primary, backup)
+  kept = (if at == primary_at { backup } else { primary }) else fail no_header()
+  write_copy(file, at, kept.record, kept.serial +% 1)
+  kept.record
 }
 
 // Where the copy is that the disk may not have. Recovery writes that one, since a crash while it
@@ -151,8 +167,7 @@ fn doubtful_at(primary: Header?, backup: Header?) -> Int {
   if spare.record != preferred.record or is_backup_later { backup_at } else { primary_at }
 }
 
-fn write_copy(file: io.File, at: Int, record: [u8]) {
-  other = read_copy(file, if at == primary_at { backup_at } else { primary_at })
-  file.write_at(at, encode(record, (other?.serial else 0) +% 1))
+fn write_copy(file: io.File, at: Int, record: [u8], serial: u64) {
+  file.write_at(at, encode(record, serial))
   file.sync()
 }
