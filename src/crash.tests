@@ -76,6 +76,20 @@ test "others wait for a session, and never see what it hadn't committed when it 
   })
 }
 
+test "a session can be fed by a command on the same store, even if it starts first" with scenarios {
+  with_store(() => {
+    session = start_command("museum session")
+    expect session.wait_for_exit(1s) is none
+
+    feeder = start_command(each("museum list", "museum stat urn", "museum check"))
+    expect feeder.wait_for_exit(1m) == 0
+
+    session.type_text("delete urn\ncommit\n")
+    expect becomes_true(1s, () => session.stdout() == "committed\n")
+    session.signal(:kill)
+  })
+}
+
 test "two commands at once act as if one ran after the other" with scenarios {
   first = each("museum write vase 8800 --text more", "museum read vase --hex")
   second = each("museum shorten vase 5", "museum delete urn", "museum read vase --hex")
