@@ -14,6 +14,10 @@ pub fn run(paths: Paths) {
   claim before acknowledge() { last command.commit returned _ }
   claim before acknowledge() { acknowledge.calls.size + 1 == command.commit.calls.size }
 
+  // Whatever feeds the session may need the store too, so it isn't locked until input comes or
+  // ends.
+  claim before io.File.lock(_, _, _) { io.Reader.fill returned _ }
+
   var writer = Store.open(paths.store), input = io.stdin(), line_number = 0
   while input.read_line() is some(line) {
     line_number += 1
