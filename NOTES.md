@@ -29,7 +29,8 @@
   command that reads the store then says for good whether it did, unless the disk failed a sync.
   After that, only a writer settles it, and a session with no input will do.
 - A store has one writer or many readers at a time, and the others wait with no limit. A session is
-  a writer until it ends, so a command on the same store mustn't be piped into it.
+  a writer from its first input until it ends. So one `list`, `stat` or `check` of the same store can
+  be piped into it. A long `read`, or a command that starts after that input, would wait for ever.
 - Free pages at the end of the file are given back when a writer next opens it, or rolls back.
 - Damage to one of the two headers isn't reported, since a crash can look the same. The next writer
   mends it. Other damage isn't repaired, and a dossier with a damaged index can't be deleted.

@@ -18,7 +18,10 @@ pub fn run(paths: Paths) {
   // ends.
   claim before io.File.lock(_, _, _) { io.Reader.fill returned _ }
 
-  var writer = Store.open(paths.store), input = io.stdin(), line_number = 0
+  var input = io.stdin()
+  _ = input.fill(1)
+
+  var writer = Store.open(paths.store), line_number = 0
   while input.read_line() is some(line) {
     line_number += 1
     {
