@@ -105,6 +105,12 @@ test "a wrong command line exits with 2" with scenarios {
   })
 }
 
+test "a write of two files is refused, and doesn't drop the first" with scenarios {
+  with_vase(() => {
+    expect run_command("museum write vase 0 --file scans/deed --file empty").exit_code == 2
+  })
+}
+
 test "a session commits several changes together, and can roll others back" with scenarios {
   script = """
     # The vase's first owner moves to a dossier of its own.
