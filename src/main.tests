@@ -111,6 +111,25 @@ test "a write of two files is refused, and doesn't drop the first" with scenario
   })
 }
 
+test "a write takes exactly one source, on the command line and in a session" with scenarios {
+  sources = [("", ""), ("--text Duke", "Duke"), ("--hex 21", "!"), ("--file scans/deed", scan[..])]
+  (first, first_bytes) = sources[each(1..sources.size)]
+  second = sources[each(0..sources.size)].0
+  line = "write urn 0 {first} {second}"
+  with_vase(() => {
+    expect output("create urn") == ""
+    outcome = if each(true, false) {
+      run_command("museum {line}")
+    } else {
+      run_command("museum session", input: "{line}\ncommit\n")
+    }
+
+    is_accepted = outcome.exit_code == 0
+    expect is_accepted == second.is_empty()
+    expect output("read urn") == if is_accepted { first_bytes } else { "" }
+  })
+}
+
 test "a session commits several changes together, and can roll others back" with scenarios {
   script = """
     # The vase's first owner moves to a dossier of its own.
