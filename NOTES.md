@@ -21,8 +21,9 @@
 - A read stops at the dossier's end, so one that starts past it prints nothing.
 - Writing no bytes doesn't extend a dossier. `shorten` refuses to grow one, and `extend` to cut one.
 - A page that holds only zeros becomes a hole, even if the zeros were written.
-- `write --file` takes a relative path inside the current folder, or inside `--files FOLDER`. It
-  refuses the store itself, whose free pages may hold deleted contents.
+- A write takes just one `--text`, `--hex` or `--file`, and refuses a second.
+- `write --file` takes a path inside the current folder, or inside `--files FOLDER`, with no `..`.
+  It refuses the store itself, whose free pages may hold deleted contents.
 - The first line that fails ends a session. That, or input that ends with changes pending, discards
   what wasn't committed and exits with 1. A session can't run `init`, `check` or `session`.
 - A commit that's killed or fails before it's reported may still have happened, as a whole. Any

@@ -26,12 +26,12 @@ pub type Command =
 pub Command is cli.Cli
 
 pub data Source {
-  text: cli.AnyText?,  // write this text
-  hex: Text?,          // write these bytes, given as two hex digits each
-  file: Text?,         // write this file, which is in the --files folder
+  text: List<cli.AnyText>,  // write this text
+  hex: List<Text>,          // write these bytes, given as two hex digits each
+  file: List<Text>,         // write this file, which is in the --files folder
 }
-  where Int(text is not none) + Int(hex is not none) + Int(file is not none) == 1,
-    "give one of --text, --hex and --file"
+  // These are lists so that a repeat is refused. An optional would quietly keep just the last.
+  where text.size + hex.size + file.size == 1, "give just one --text, --hex or --file"
 
 pub data Encoding {
   hex: Bool,  // print a line of hex digits, and not the bytes themselves
@@ -73,15 +73,15 @@ pub fn commit(edit writer: Store) {
 
 fn write(edit writer: Store, item: Item, offset: Offset, source: Source, paths: Paths) {
   // Arguments come with any bytes that aren't UTF-8 escaped.
-  if source.text is some(text) {
+  if source.text is [text] {
     writer.write(item, offset, system.raw_name_bytes(text.text()))
   }
 
-  if source.file is some(name) {
+  if source.file is [name] {
     write_file(edit writer, item, offset, source_path(name, paths))
   }
 
-  if source.hex is some(digits) {
+  if source.hex is [digits] {
     data = codec.from_hex(digits) else fail error.other("--hex takes pairs of hex digits")
     writer.write(item, offset, data)
   }

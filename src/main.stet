@@ -91,8 +91,18 @@ fn run(request: Command, paths: Paths) {
   }
 }
 
+// cli says of any list that it can be repeated, but a write's sources can't be.
+fn print_help(request: cli.Error) {
+  for line in request.help { Console.print("{line}".trim_suffix(" (can be repeated)")) }
+}
+
 fn main() -> u8 {
-  options = cli.read<Options>("dossiers") catch e { return cli.report(e) }
+  options = cli.read<Options>("dossiers", prints_help: false) catch e {
+    if e.reason is not :help { return cli.report(e) }
+    print_help(e)
+    return 0
+  }
+
   paths = Paths { store: options.store.path(), files: options.files?.path() else "." }
   run(options.command, paths) catch e {
     return io.report(1, "dossiers: {system.unquoted_line("{e}")}")

@@ -130,6 +130,13 @@ test "a write takes exactly one source, on the command line and in a session" wi
   })
 }
 
+test "the help lists a write's sources, and doesn't offer to repeat them" with scenarios {
+  with_vase(() => {
+    help = output("write --help")
+    expect help.contains("--file") and not help.contains("repeat")
+  })
+}
+
 test "a session commits several changes together, and can roll others back" with scenarios {
   script = """
     # The vase's first owner moves to a dossier of its own.
