@@ -182,3 +182,10 @@ test "text that isn't UTF-8 is written byte for byte" with scenarios {
       == CommandResult { stdout: "2de9\ncommitted\n" }
   })
 }
+
+test "an escaped character isn't stored as some other byte" with scenarios {
+  with_vase(() => {
+    _ = run_command("museum session", input: `write vase 0 --text $'\U0010FE80'` + "\ncommit\n")
+    expect output("read vase 0 1 --hex") != "80\n"
+  })
+}
