@@ -26,6 +26,8 @@
   It refuses the store itself, whose free pages may hold deleted contents.
 - The first line that fails ends a session. That, or input that ends with changes pending, discards
   what wasn't committed and exits with 1. A session can't run `init`, `check` or `session`.
+- In a session, a quote ends on its own line. `$'…'` can't make a NUL, bytes that aren't UTF-8 or a
+  character from U+10FE80 to U+10FEFF, but `--hex` can.
 - A commit that's killed or fails before it's reported may still have happened, as a whole. Any
   command that reads the store then says for good whether it did, unless the disk failed a sync.
   After that, only a writer settles it, and a session with no input will do.

@@ -48,16 +48,26 @@ pub fn run(paths: Paths) {
 type Line = blank | commit | rollback | perform(Command)
 
 fn parse(line: [u8]) -> Line {
-  // This gives the words the form that arguments have, so a command means the same either way.
-  words = shlex.split(system.decode_file_name(line), skip_comments: true)
-    else fail error.other("a quote or an escape isn't valid")
-
+  words = split_words(line) else fail error.other("a quote or an escape isn't valid")
   match words {
     [] => :blank
     ["commit"] => :commit
     ["rollback"] => :rollback
     else => :perform(cli.parse<Command>("dossiers", words.map(word => word[..])))
   }
+}
+
+// Gives the words the form that arguments have, so a command means the same either way.
+fn split_words(line: [u8]) -> List<Text>? {
+  // In that form some characters stand for bytes that aren't UTF-8, so no $'…' may make one. With
+  // only ASCII left in the line, any that's in a word came from such an escape.
+  if line.contains("$'") {
+    ascii = line.map(byte => if byte < 128 { byte } else { '_' }).utf8_lossy()
+    words = try shlex.split(ascii, skip_comments: true)
+    if words.any(word => system.raw_name_bytes(word) != word.bytes) { return none }
+  }
+
+  shlex.split(system.decode_file_name(line), skip_comments: true)
 }
 
 fn acknowledge() { io.write_stdout("committed\n") }
