@@ -96,3 +96,18 @@ test "an empty store that has lost its second page isn't counted as having -1 fr
   io.open_to_write("store").resize(page_size)
   expect check_store("store") fails Damaged { problem: "the file has been cut short" }
 }
+
+test "wherever a file is cut, a check passes just if the pages in use are all still there" {
+  if each(true, false) { make_store() } else { store.initialize("store") }
+  file = io.open_to_write("store")
+  marked = store.inspect("store", view => PageMap.load(file, view.page_map).used_pages(file))
+  needed = max(header_pages, (marked.last() else 0) + 1) * page_size
+
+  size = each(0..=file.size() / page_size) * page_size + each(0, 1, page_size - 1)
+  file.resize(size)
+  if size < needed {
+    expect check_store("store") fails Damaged { .. }
+  } else {
+    expect check_store("store").free_pages >= 0
+  }
+}
