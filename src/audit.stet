@@ -44,11 +44,14 @@ pub fn check_store(path: Path) -> Report {
 
     pages = count_pages(view.file, dossiers)
     in_use = header_pages + reached.count()
+    size = view.file.size()
+    if size < in_use * page_size { fail Damaged { problem: "the file has been cut short" } }
+
     Report {
       dossiers: dossiers.size,
       pages,
       bookkeeping_pages: in_use - pages.data_pages - pages.index_pages,
-      free_pages: view.file.size().ceil_div(page_size) - in_use,
+      free_pages: size.ceil_div(page_size) - in_use,
     }
   })
 }
