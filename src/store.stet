@@ -136,28 +136,94 @@ pub fn Store.view(self) -> View {
 }
 
 pub fn Store.create(edit self, item: Item) {
+  // It never replaces a dossier.
+  claim before Catalog.put(_, _, name, dossier) {
+    name == item
+      and dossier == Blob {}
+      and last Catalog.find(_, _, sought) returned none
+      and sought == item
+  }
+
+  claim if succeeds { Catalog.put returned _ }
+
   if @catalog.find(@pager.file, item) is not none { fail Refusal.exists(item) }
   @catalog.put(@pager.file, item, Blob {})
 }
 
+// This and the next two change only the named dossier, and file what its operation made of it.
 pub fn Store.write(edit self, item: Item, at: Offset, data: [u8]) {
+  claim before Catalog.put(_, _, name, _) { name == item }
+  claim if succeeds {
+    last Catalog.find(_, _, sought) returned some(was)
+      and sought == item
+      and last Catalog.put(_, _, _, dossier) returned _
+      and dossier.size == (if data.is_empty() { was.size } else { max(was.size, at + data.size) })
+      and every pages: Pages {
+        if pages.agree() {
+          dossier.accounts_for(was, @pager, old @pager, pages) and every n: Int {
+            dossier.byte_at(pages, n)
+              == if at <= n < at + data.size { data[n - at] } else { was.byte_at(pages, n) }
+          }
+        }
+      }
+  }
+
   if data.size > Int.max_value() - at { fail Refusal.too_long }
   @change(item, (edit dossier, edit pager) => dossier.write(edit pager, at, data))
 }
 
 pub fn Store.shorten(edit self, item: Item, size: Offset) {
+  claim before Catalog.put(_, _, name, _) { name == item }
+  claim if succeeds {
+    last Catalog.find(_, _, sought) returned some(was)
+      and sought == item
+      and last Catalog.put(_, _, _, dossier) returned _
+      and dossier.size == size
+      and every pages: Pages {
+        if pages.agree() {
+          dossier.accounts_for(was, @pager, old @pager, pages) and every n: Int {
+            dossier.byte_at(pages, n) == if n < size { was.byte_at(pages, n) } else { 0 }
+          }
+        }
+      }
+  }
+
   current = @view().dossier(item).size
   if size > current { fail Refusal.would_grow(item, current) }
   @change(item, (edit dossier, edit pager) => dossier.shorten(edit pager, size))
 }
 
 pub fn Store.extend(edit self, item: Item, size: Offset) {
+  claim before Catalog.put(_, _, name, _) { name == item }
+  claim if succeeds {
+    last Catalog.find(_, _, sought) returned some(was)
+      and sought == item
+      and last Catalog.put(_, _, _, dossier) returned _
+      and dossier.size == size
+      and every pages: Pages {
+        if pages.agree() {
+          dossier.accounts_for(was, @pager, old @pager, pages)
+            and every n: Int { dossier.byte_at(pages, n) == was.byte_at(pages, n) }
+        }
+      }
+  }
+
   current = @view().dossier(item).size
   if size < current { fail Refusal.would_shrink(item, current) }
   @change(item, (edit dossier, edit pager) => dossier.extend(edit pager, size))
 }
 
 pub fn Store.delete(edit self, item: Item) {
+  // The name that's removed is the one whose pages have just been freed.
+  claim before Catalog.remove(_, _, name) {
+    name == item
+      and last Store.shorten(_, emptied, size) returned _
+      and emptied == item
+      and size == 0
+  }
+
+  claim if succeeds { Catalog.remove returned _ }
+
   @shorten(item, 0)
   @catalog.remove(@pager.file, item)
 }
