@@ -71,6 +71,8 @@ pub fn Catalog.has_changes(self) -> Bool { not @unsaved.is_empty() }
 pub fn Catalog.roll_back(edit self) { @unsaved.clear() }
 
 pub fn Catalog.save(edit self, edit pager: Pager) {
+  claim if succeeds { not @has_changes() }
+
   if not @has_changes() { return }
 
   for number, bucket in @unsaved {

@@ -55,6 +55,11 @@ pub fn Pager.store(edit self, contents: [u8]) -> Link? {
       and not (old @space).is_reserved(at / page_size)
   }
 
+  // The file grows only when no page is free.
+  claim before io.File.write_at(_, at, _) {
+    every n in header_pages..at / page_size { (old @space).is_reserved(n) }
+  }
+
   // The link leads to where the contents were written, and has their checksum.
   claim if succeeds and result is some(link) {
     link.checksum == xxh.xxh64(contents)

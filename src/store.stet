@@ -245,6 +245,29 @@ pub fn Store.commit(edit self) {
     }
   }
 
+  // And this writer keeps every page that it marks, unless the old map's own pages were miscounted.
+  claim before Pager.commit(pager, saved) {
+    bytes.try_decode<CommitRecord>(saved) is some(record)
+      and last PageMap.save(map, given) returned _
+      and every pages: Pages {
+        if pages.agree() and (old @page_map).is_current(pages) {
+          every n: Int {
+            if marks(record.page_map, pages, n) and map.blob.links_to(pages, n) <= given.uses(n) {
+              pager.space.used.has(n)
+            }
+          }
+        }
+      }
+  }
+
+  // It leads to the catalog too, with all of its changes saved.
+  claim if succeeds {
+    Catalog.save returned _
+      and not @catalog.has_changes()
+      and last Pager.commit(_, saved) returned _
+      and bytes.try_decode<CommitRecord>(saved)?.catalog == @catalog.blob
+  }
+
   claim every pages: Pages {
     if succeeds and pages.agree() and (old @page_map).is_current(pages) {
       @page_map.is_current(pages)
@@ -263,6 +286,10 @@ pub fn Store.has_changes(self) -> Bool { @catalog.has_changes() }
 // Discards the changes since the last commit.
 pub fn Store.roll_back(edit self) {
   require not @is_half_changed
+  claim not @catalog.has_changes()
+  claim every n: Int {
+    @pager.space.used.has(n) == (old @pager).space.committed.has(n)
+  }
 
   @catalog.roll_back()
   @pager.roll_back()
