@@ -91,7 +91,7 @@ test "a writer never passes damage off as good bytes" {
   expect contents == expected
 }
 
-test "an empty store that has lost its second page isn't counted as having -1 free pages" {
+test "an empty store that has lost its second page is reported" {
   store.initialize("store")
   io.open_to_write("store").resize(page_size)
   expect check_store("store") fails Damaged { problem: "the file has been cut short" }

@@ -140,8 +140,7 @@ pub fn recover(file: io.File) -> List<u8> {
 
   file.sync()  // If the last writer was killed, the copy that we keep may only be in memory.
 
-  // Each is read just once, since a copy whose sync failed may go back to its old bytes at any
-  // time.
+  // Each is read just once, since a copy whose sync failed may change back between two reads.
   primary = read_copy(file, primary_at)
   backup = read_copy(file, backup_at)
   at = doubtful_at(primary, backup)

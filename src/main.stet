@@ -32,8 +32,8 @@ claim never uses Pager.commit except [Store.commit]
 claim never uses header.recover except [Store.open]
 claim never uses Pager.new except [Store.open]
 
-// A killed writer's header may be only in memory. No command reads the store without syncing it
-// first, so none shows or builds on a commit that a power cut could still take back.
+// No command reads the store before it has asked for a sync. A killed writer's header may be only
+// in memory, and a power cut would take back the commit that was shown or built on.
 claim before io.File.read_exact(_, _, _) { io.File.sync called }
 
 // No command files a dossier that has anything past its end, unless it was given such a dossier.

@@ -183,9 +183,10 @@ test "text that isn't UTF-8 is written byte for byte" with scenarios {
   })
 }
 
-test "an escaped character isn't stored as some other byte" with scenarios {
+test "an escape that would be stored as some other byte is refused" with scenarios {
   with_vase(() => {
-    _ = run_command("museum session", input: `write vase 0 --text $'\U0010FE80'` + "\ncommit\n")
-    expect output("read vase 0 1 --hex") != "80\n"
+    script = `write vase 0 --text $'\U0010FE80'` + "\ncommit\n"
+    expect run_command("museum session", input: script).exit_code == 1
+    expect output("read vase") == "Duke of Alba"
   })
 }

@@ -14,8 +14,7 @@ pub fn run(paths: Paths) {
   claim before acknowledge() { last command.commit returned _ }
   claim before acknowledge() { acknowledge.calls.size + 1 == command.commit.calls.size }
 
-  // Whatever feeds the session may need the store too, so it isn't locked until input comes or
-  // ends.
+  // Whatever feeds the session may need the store too, so the lock waits for the first input.
   claim before io.File.lock(_, _, _) { io.Reader.fill returned _ }
 
   var input = io.stdin()
