@@ -1,20 +1,12 @@
 # Notes
 
 ## Open questions
-- Does "never exposes deleted contents" also mean erasing them from the disk? It's taken to mean
-  that no command ever gives them back. They stay in the file's free pages until those are reused,
-  where someone who reads the raw file could find them. Erasing them would add writes and a sync
-  to every commit that frees a page.
-- Must a dossier be deletable on a full disk? A deletion needs a few pages for the new catalog and
-  page map, so it fails if the store has none free and can't grow. A reserve of pages would allow
-  it.
 - Should there be a way to drop a dossier whose index is damaged? Today it keeps its name and its
   pages, and `check` fails, until the rest is copied to a new store. A repair command could free it.
 - Must the store survive a disk that reports a write as synced and then loses it? If that write was
   the primary header's, the commit before comes back unreported, with what was deleted since,
   because a crash leaves the same bytes. Recovery could go by the later copy, which would finish
   such commits.
-- Should `check` mention a damaged header copy? It says `ok`, since a crash can leave one too.
 
 ## Rules that must always hold
 1. Once I'm told that a commit is done, it's all there, whenever the program is killed or the power
@@ -47,5 +39,9 @@
   can be piped into it. A long `read`, or a command that starts after that input, would wait for
   ever.
 - Free pages at the end of the file are given back when a writer next opens it, or rolls back.
-- Damage to one of the two headers isn't reported, since a crash can look the same. The next writer
-  mends it. Other damage isn't repaired, and a dossier with a damaged index can't be deleted.
+- "Never exposes deleted contents" is about what commands give back. A deletion needn't erase the
+  raw file.
+- On a full disk, `delete` may fail, leaving the store whole. No pages are held in reserve.
+- `check` says `ok` when one header copy is damaged or out of date, since a crash can look the same.
+  The next writer mends it.
+- Other damage isn't repaired, and a dossier with a damaged index can't be deleted.

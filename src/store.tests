@@ -64,6 +64,23 @@ test "a write that fills the disk ends the writer, and spoils nothing" {
   expect io.read("store").size == size
 }
 
+test "a deletion that finds the disk full leaves the store whole" {
+  initialize("store")
+  var store = Store.open("store")
+  for item in ["urn", "vase"] { store.create(item) }
+  store.write("vase", 0, "Duke")
+  store.commit()
+
+  // No page is free, and the catalog that's left needs one.
+  Fs.free_bytes = 0
+  store.delete("vase")
+  expect store.commit() fails io.Error { reason: :full, .. }
+  _ = take store
+
+  expect inspect("store", view => view.text_of("vase")) == "Duke"
+  expect audit.check_store("store").dossiers == 2
+}
+
 test "a store can be read on a disk that can't be synced, but not past a sync that fails" {
   _ = store_with_vase()
   Disk.sync_yielding.answer_next(:failed(each(:read_only, :invalid, :unsupported)))
