@@ -1,5 +1,5 @@
 // These tests run the real main on a simulated machine.
-import server/scenarios { CommandResult, run_command }
+import server/scenarios { CommandResult, read_file_bytes, run_command, write_file }
 
 // Runs a command that has to succeed, and returns what it prints.
 fn output(arguments: Str, input: Str = "") -> Text {
@@ -188,5 +188,20 @@ test "an escape that would be stored as some other byte is refused" with scenari
     script = `write vase 0 --text $'\U0010FE80'` + "\ncommit\n"
     expect run_command("museum session", input: script).exit_code == 1
     expect output("read vase") == "Duke of Alba"
+  })
+}
+
+fn store_file() -> List<u8> { read_file_bytes("museum") else panic("there's no store") }
+
+test "a deletion stays done when the disk loses the write of the first page" with scenarios {
+  scenarios.run(main, autostart: false, () => {
+    expect output("init") + output("create urn") + output("write urn 0 --text secret") == ""
+    earlier = store_file()
+    expect output("delete urn") == ""
+    write_file("museum", concat([earlier[..4096], store_file()[4096..]]))
+
+    expect run_command("museum read urn") == refused("there's no dossier for urn")
+    expect output("check").starts_with("ok dossiers=0 ")
+    expect output("create vase") + output("list") == "0 vase\n"
   })
 }
