@@ -1,10 +1,11 @@
 // These tests kill the real main, fail its disk, cut its power and run two copies of it at once.
 import server/scenarios {
-  CommandResult, becomes_true, check_all_or_nothing, check_concurrent, main_host, run_command,
-  start_command,
+  CommandResult, becomes_true, check_all_or_nothing, check_concurrent, main_host, read_file_bytes,
+  run_command, start_command, write_file,
 }
 import sim
 import ./main
+import ./page { header_pages, page_size }
 
 // Between them, these print all that the store holds.
 const reads: List<Text> = ["museum list", "museum read vase --hex", "museum read urn --hex"]
@@ -125,5 +126,40 @@ test "the store survives a recovery during which the system forgets a failed wri
 
     if operation == 50 { expect forgotten is none }  // So no operation was left out.
     expect run_command("museum read vase 0 8") == CommandResult { stdout: "vasevase" }
+  })
+}
+
+fn store_file() -> List<u8> { read_file_bytes("museum") else panic("there's no store") }
+
+test "if the disk loses the write of any page, I get the last commit or I'm told of damage"
+    with scenarios {
+  change = each("delete urn", "write vase 4090 --text corrected", "write vase 0 --text {"x".repeat(40_000)}")
+  with_store(() => {
+    var before = store_file()
+    expect run_command("museum {change}").exit_code == 0
+    after = store_file()
+    told = reads.map(command => run_command(command))
+    before.grow_to(after.size, 0)
+
+    for at in 0..after.size by page_size {
+      lost = before[at..at + page_size]
+      if lost == after[at..at + page_size] { continue }
+      write_file("museum", concat([after[..at], lost, after[at + page_size..]]))
+
+      // A writer comes between the two rounds, and mustn't settle on an earlier commit either.
+      is_header = at < header_pages * page_size
+      for _ in 0..2 {
+        for n, command in reads {
+          found = run_command(command)
+          is_reported = found.exit_code == 1 and found.stderr.contains("is damaged")
+          expect found == told[n] or (is_reported and not is_header)
+        }
+
+        expect (run_command("museum check").exit_code == 0) == is_header
+        _ = run_command("museum session")
+      }
+    }
+
+    write_file("museum", after)
   })
 }

@@ -53,6 +53,17 @@ fn decode(contents: [u8]) -> Header? {
 
 fn read_copy(file: io.File, at: Int) -> Header? { decode(try file.read_exact(at, page_size)) }
 
+// Whether both copies have been read, and no copy was written after one that has this record.
+spec fn is_latest(record: [u8]) -> Bool {
+  (any read_copy(_, at) returned _ { at == primary_at })
+    and (any read_copy(_, at) returned _ { at == backup_at })
+    and any read_copy(_, _) returned some(latest) {
+      latest.record == record and every read_copy(_, _) returned found {
+        found is not some(other) or other.serial <= latest.serial
+      }
+    }
+}
+
 // Makes a file that has only its headers. It appears whole or not at all, and replaces nothing.
 pub fn create_file(path: Path, record: [u8]) {
   claim never uses files except [io.save_new]
@@ -62,6 +73,8 @@ pub fn create_file(path: Path, record: [u8]) {
 
 // Returns the record of the last commit.
 pub fn last_record(file: io.File) -> List<u8> {
+  claim if succeeds { is_latest(result) }
+
   if read_copy(file, primary_at) is some(primary) { return primary.record }
   read_copy(file, backup_at)?.record else fail no_header()
 }
@@ -80,6 +93,16 @@ pub fn publish(file: io.File, record: [u8]) {
     at == (if io.File.write_at.calls.size == 0 { backup_at } else { primary_at })
       and written.size == page_size
       and decode(written)?.record == record
+  }
+
+  // No copy that was there can pass for a later one than these, even if it comes back.
+  claim before io.File.write_at(_, _, written) {
+    (any read_copy(_, at) returned _ { at == primary_at })
+      and (any read_copy(_, at) returned _ { at == backup_at })
+      and decode(written) is some(published)
+      and every read_copy(_, _) returned found {
+        found is not some(earlier) or earlier.serial < published.serial
+      }
   }
 
   // The pages that the record leads to are synced first, and then each copy is in turn.
@@ -119,13 +142,7 @@ pub fn recover(file: io.File) -> List<u8> {
       }
   }
 
-  // As for a reader, that's the primary's record, unless the primary is torn or damaged.
-  claim if succeeds {
-    any read_copy(_, from) returned primary {
-      from == primary_at and (primary is none or primary?.record == result)
-    }
-  }
-
+  claim if succeeds { is_latest(result) }
   claim if succeeds {
     after io.File.write_at(_, _, _) returned _ { io.File.sync returned _ }
   }

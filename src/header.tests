@@ -109,6 +109,75 @@ test "no run of faults loses a commit, or brings back one that recovery discarde
   }
 }
 
+fn copy_at(at: Int) -> List<u8> { io.read("store")[at..at + page_size] }
+
+// Leaves a copy as it once was, as if the disk had lost each write to it since.
+fn put_back(at: Int, earlier: [u8]) {
+  file = io.open_to_write("store")
+  file.write_at(at, earlier)
+  file.sync()
+}
+
+test "a copy that's left behind at any time never brings back an earlier commit, whatever fails" {
+  create_file("store", "first")
+  Disk.garbles_torn_writes = true
+  var rng = random.new(each(0..20)), possible: List<Text> = ["first"]
+  var history = List<(Int, List<u8>)>()
+  for n in 0..300 {
+    file = io.open_to_write("store")
+    settled = recover(file).utf8_lossy()
+    expect possible.has(settled)
+
+    // The copy is from just now, or from any time before. Records recur, as real ones can.
+    for at in [primary_at, backup_at] { history.push((at, copy_at(at))) }
+    told = "record {rng.below(5)}"
+    publish(file, told)
+    (at, earlier) = history[history.size - 1 - rng.below(if n % 2 == 0 { 2 } else { history.size })]
+    put_back(at, earlier)
+    expect committed() == told
+
+    // The same writer goes on, or another opens the store, and either may meet a fault.
+    is_power_cut = rng.below(2) == 0
+    if is_power_cut {
+      Disk.power_loss_after = rng.below(12)
+    } else {
+      Fs.failing_changes = [rng.below(12)]
+    }
+
+    possible = [told]
+    {
+      if rng.below(2) == 0 { expect recover(file) == told.bytes }
+      possible.push("next")
+      publish(file, "next")
+      possible = ["next"]
+    } catch io.Error(_) {}
+
+    Fs.failing_changes = []
+    Disk.power_loss_after = -1
+    if is_power_cut { Disk.restart(rng.below(256)) }
+    expect possible.has(committed())
+  }
+}
+
+test "a killed commit that a reader has seen stays, through two power cuts in recovery" {
+  create_file("store", "old")
+  file = io.open_to_write("store")
+  _ = recover(file)
+  at = each(primary_at, backup_at)
+  earlier = copy_at(at)
+  publish(file, "new")
+  put_back(at, earlier)
+  expect committed() == "new"
+
+  Disk.garbles_torn_writes = true
+  for _ in 0..2 {
+    Disk.power_loss_after = each(0..=5)
+    _ = recover(io.open_to_write("store")) catch io.Error(_) {}
+    Disk.restart(each(0..3))
+    expect committed() == "new"
+  }
+}
+
 test "a copy whose record is longer than its page is refused" {
   var contents = encode("one", 0)
   contents.store_le16(magic.size, u16(max_record_size + 1))
