@@ -3,10 +3,6 @@
 ## Open questions
 - Should there be a way to drop a dossier whose index is damaged? Today it keeps its name and its
   pages, and `check` fails, until the rest is copied to a new store. A repair command could free it.
-- Must the store survive a disk that reports a write as synced and then loses it? If that write was
-  the primary header's, the commit before comes back unreported, with what was deleted since,
-  because a crash leaves the same bytes. Recovery could go by the later copy, which would finish
-  such commits.
 
 ## Rules that must always hold
 1. Once I'm told that a commit is done, it's all there, whenever the program is killed or the power
@@ -17,6 +13,8 @@
 5. A page is never treated as free, or written over, while a committed dossier still reaches it.
 6. A hole takes no data pages, and freed pages are used again before the file grows.
 7. If a page that I need is damaged, I'm told so. I'm never given wrong bytes.
+8. If the disk loses any one write, I get the last commit that I was told of, or I'm told of damage.
+   I'm never given an earlier commit.
 
 ## Other rules
 - Only `init` makes a store, and it never replaces a file.
@@ -31,6 +29,8 @@
   what wasn't committed and exits with 1. A session can't run `init`, `check` or `session`.
 - In a session, a quote ends on its own line. `$'…'` can't make a NUL, bytes that aren't UTF-8 or a
   character from U+10FE80 to U+10FEFF, but `--hex` can.
+- Whichever one of the two header copies holds an earlier commit, however old, every command goes by
+  the other, with no error.
 - A commit that's killed or fails before it's reported may still have happened, as a whole. Any
   command that reads the store then says for good whether it did, unless the disk failed a sync.
   After that, only a writer settles it, and a session with no input will do.

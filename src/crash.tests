@@ -133,7 +133,11 @@ fn store_file() -> List<u8> { read_file_bytes("museum") else panic("there's no s
 
 test "if the disk loses the write of any page, I get the last commit or I'm told of damage"
     with scenarios {
-  change = each("delete urn", "write vase 4090 --text corrected", "write vase 0 --text {"x".repeat(40_000)}")
+  change = each(
+    "delete urn",
+    "write vase 4090 --text corrected",
+    "write vase 0 --text {"x".repeat(40_000)}",
+  )
   with_store(() => {
     var before = store_file()
     expect run_command("museum {change}").exit_code == 0

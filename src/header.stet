@@ -2,8 +2,8 @@
 // what commits a change.
 //
 // There are two copies, and one is synced before the other is touched, so a crash can tear only
-// one. A commit writes both. If commits took turns between them, damage to the newer would bring
-// back the commit before it, along with whatever had been deleted since.
+// one. A commit writes both, and the later one counts. So either may be damaged or left out of date
+// without bringing back the commit before, along with whatever had been deleted since.
 import io
 import xxh
 import ./page { Damaged, header_pages, page_size }
@@ -19,8 +19,8 @@ const checksum_at = page_size - 8
 const serial_at = checksum_at - 8
 const max_record_size = serial_at - record_at
 
-// The copy that was written last has a serial one past the other's. If they're equal, as in a new
-// store or one from before there were serials, the primary counts as the later.
+// The copy that was written last has the higher serial. If they're equal, as in a new store or one
+// from before there were serials, the primary counts as the later.
 data Header { record: List<u8>, serial: u64 }
 
 fn encode(record: [u8], serial: u64) -> List<u8> {
@@ -53,14 +53,61 @@ fn decode(contents: [u8]) -> Header? {
 
 fn read_copy(file: io.File, at: Int) -> Header? { decode(try file.read_exact(at, page_size)) }
 
-// Whether both copies have been read, and no copy was written after one that has this record.
-spec fn is_latest(record: [u8]) -> Bool {
+data Copies { primary: Header?, backup: Header? }
+
+// A caller reads them just once, since a copy whose sync failed may change back between two reads.
+fn read_copies(file: io.File) -> Copies {
+  Copies { primary: read_copy(file, primary_at), backup: read_copy(file, backup_at) }
+}
+
+fn Copies.is_backup_later(self) -> Bool {
+  @backup is some(backup) and (@primary is not some(primary) or backup.serial > primary.serial)
+}
+
+fn Copies.latest(self) -> Header? {
+  if @is_backup_later() { @backup } else { @primary }
+}
+
+fn Copies.later_at(self) -> Int {
+  if @is_backup_later() { backup_at } else { primary_at }
+}
+
+fn Copies.earlier_at(self) -> Int {
+  if @is_backup_later() { primary_at } else { backup_at }
+}
+
+// How far apart the serials are, or none unless both copies have the same record. `write_both`
+// leaves 2 after its first write, and 1 after its second.
+fn Copies.gap(self) -> u64? {
+  primary = try @primary
+  backup = try @backup
+  if primary.record != backup.record { return none }
+  max(primary.serial, backup.serial) - min(primary.serial, backup.serial)
+}
+
+spec fn have_both_been_read() -> Bool {
   (any read_copy(_, at) returned _ { at == primary_at })
     and (any read_copy(_, at) returned _ { at == backup_at })
-    and any read_copy(_, _) returned some(latest) {
-      latest.record == record and every read_copy(_, _) returned found {
-        found is not some(other) or other.serial <= latest.serial
-      }
+}
+
+// Whether no copy was written after one that has this record.
+spec fn is_latest(record: [u8]) -> Bool {
+  have_both_been_read() and any read_copy(_, _) returned some(latest) {
+    latest.record == record and every read_copy(_, _) returned found {
+      found is not some(other) or other.serial <= latest.serial
+    }
+  }
+}
+
+// Whether a crash that tears a write here leaves the other copy with the latest record, or with the
+// one that's being written.
+spec fn can_be_spared(at: Int) -> Bool {
+  (at == primary_at or at == backup_at)
+    and if io.File.write_at called {
+      last io.File.write_at(_, previous_at, _) returned _ and previous_at != at
+    } else {
+      (every read_copy(_, _) returned found { found is none })
+        or any read_copy(_, from) returned some(kept) { from != at and is_latest(kept.record) }
     }
 }
 
@@ -75,8 +122,7 @@ pub fn create_file(path: Path, record: [u8]) {
 pub fn last_record(file: io.File) -> List<u8> {
   claim if succeeds { is_latest(result) }
 
-  if read_copy(file, primary_at) is some(primary) { return primary.record }
-  read_copy(file, backup_at)?.record else fail no_header()
+  read_copies(file).latest()?.record else fail no_header()
 }
 
 fn no_header() -> Damaged { Damaged { problem: "it has no header, or isn't a store" } }
@@ -88,17 +134,14 @@ pub fn publish(file: io.File, record: [u8]) {
     0 <= at and at + written.size <= header_pages * page_size
   }
 
-  // The backup is written first and then the primary, and each reads back as the record.
+  // Each copy reads back as the record, and the last commit is never without one.
   claim before io.File.write_at(_, at, written) {
-    at == (if io.File.write_at.calls.size == 0 { backup_at } else { primary_at })
-      and written.size == page_size
-      and decode(written)?.record == record
+    can_be_spared(at) and written.size == page_size and decode(written)?.record == record
   }
 
   // No copy that was there can pass for a later one than these, even if it comes back.
   claim before io.File.write_at(_, _, written) {
-    (any read_copy(_, at) returned _ { at == primary_at })
-      and (any read_copy(_, at) returned _ { at == backup_at })
+    have_both_been_read()
       and decode(written) is some(published)
       and every read_copy(_, _) returned found {
         found is not some(earlier) or earlier.serial < published.serial
@@ -116,11 +159,7 @@ pub fn publish(file: io.File, record: [u8]) {
   }
 
   file.sync()
-  serial = read_copy(file, primary_at)?.serial else 0
-  write_copy(file, backup_at, record, serial +% 1)
-
-  // Readers prefer this one, so here the commit happens.
-  write_copy(file, primary_at, record, serial +% 2)
+  write_both(file, read_copies(file), record)
 }
 
 // Returns the record of the last commit, once both copies have it on the disk. A writer has to
@@ -132,55 +171,60 @@ pub fn recover(file: io.File) -> List<u8> {
     0 <= at and at + written.size <= header_pages * page_size
   }
 
-  // It writes just one copy, which reads back as the last commit's record, and then syncs it.
-  claim io.File.write_at.calls.size <= 1
-  claim before io.File.write_at(_, at, written) {
-    (at == primary_at or at == backup_at)
-      and written.size == page_size
-      and any read_copy(_, from) returned some(kept) {
-        from != at and decode(written)?.record == kept.record
-      }
+  // It never writes over the only copy of the last commit's record, and it syncs each write before
+  // it goes on.
+  claim before io.File.write_at(_, at, _) { can_be_spared(at) }
+  claim before io.File.write_at(_, _, _) {
+    last io.File.sync returned _ and io.File.sync.calls.size == io.File.write_at.calls.size + 1
   }
 
-  claim if succeeds { is_latest(result) }
   claim if succeeds {
     after io.File.write_at(_, _, _) returned _ { io.File.sync returned _ }
   }
 
-  // Whenever the copy that it leaves alone was read, it had that record too.
+  // What it writes reads back as that record, which is the one that it returns.
+  claim before io.File.write_at(_, _, written) {
+    written.size == page_size and decode(written) is some(mended) and is_latest(mended.record)
+  }
+
   claim if succeeds {
-    any io.File.write_at(_, at, _) returned _ {
-      any read_copy(_, from) returned _ { from != at }
-        and every read_copy(_, from) returned found { from == at or found?.record == result }
+    is_latest(result)
+      and io.File.write_at returned _
+      and every io.File.write_at(_, _, written) returned _ {
+        written.size == page_size and decode(written)?.record == result
+      }
+  }
+
+  // Whenever a copy that it leaves alone was read, it had that record too.
+  claim if succeeds {
+    not any read_copy(_, from) returned found {
+      found?.record != result and every io.File.write_at(_, at, _) returned _ { at != from }
     }
   }
 
   file.sync()  // If the last writer was killed, the copy that we keep may only be in memory.
 
-  // Each is read just once, since a copy whose sync failed may change back between two reads.
-  primary = read_copy(file, primary_at)
-  backup = read_copy(file, backup_at)
-  at = doubtful_at(primary, backup)
-  kept = (if at == primary_at { backup } else { primary }) else fail no_header()
-  write_copy(file, at, kept.record, kept.serial +% 1)
-  kept.record
-}
+  copies = read_copies(file)
+  latest = copies.latest() else fail no_header()
+  gap = copies.gap()
 
-// Where the copy is that the disk may not have. Recovery writes that one, since a crash while it
-// wrote the other could leave neither. If they agree, the later one is still in doubt, since bytes
-// whose sync failed read back as if they were saved.
-fn doubtful_at(primary: Header?, backup: Header?) -> Int {
-  // Recovery never writes over the only copy of the last commit's record.
-  claim if result == primary_at and primary is some(preferred) {
-    backup is some(spare) and spare.record == preferred.record
+  // Bytes whose sync failed read back as if they were saved, so a copy that was written to match
+  // the other may not be on the disk. It goes first, since a crash while we wrote the other could
+  // leave neither.
+  if gap == 1 or gap == 2 {
+    write_copy(file, copies.later_at(), latest.record, latest.serial)
   }
 
-  claim if result != primary_at { result == backup_at and primary is not none }
+  // Only a gap of 1 shows that the earlier copy is on the disk.
+  if gap != 1 { write_both(file, copies, latest.record) }
+  latest.record
+}
 
-  some(preferred) = primary else return primary_at
-  some(spare) = backup else return backup_at
-  is_backup_later = spare.serial == preferred.serial +% 1
-  if spare.record != preferred.record or is_backup_later { backup_at } else { primary_at }
+// The earlier copy goes first, since the later may be the only one that has the last commit.
+fn write_both(file: io.File, copies: Copies, record: [u8]) {
+  serial = copies.latest()?.serial else 0
+  write_copy(file, copies.earlier_at(), record, serial + 2)
+  write_copy(file, copies.later_at(), record, serial + 3)
 }
 
 fn write_copy(file: io.File, at: Int, record: [u8], serial: u64) {

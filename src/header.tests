@@ -52,7 +52,7 @@ test "two power cuts in a row each leave the old record or the new one" {
 
 test "after a failed write or sync, recovery puts the same record in both copies for good" {
   create_file("store", "old")
-  Fs.failing_changes = [each(0..8)]
+  Fs.failing_changes = [each(0..10)]
   expect commit("new") fails io.Error { .. }
 
   record = recover(io.open_to_write("store", create: false))
@@ -60,10 +60,28 @@ test "after a failed write or sync, recovery puts the same record in both copies
   expect read_copy(io.open("store"), each(primary_at, backup_at))?.record == record
 }
 
+test "a recovery that follows a killed one also puts the same record in both copies for good" {
+  create_file("store", "old")
+  Fs.failing_changes = [each(0..10)]
+  expect commit("new") fails io.Error { .. }
+
+  Fs.snapshot_at = each(0..7)
+  _ = recover(io.open_to_write("store"))
+  if not Fs.has_snapshot() { return }
+
+  var killed = Fs.at_snapshot()
+  killed.kill_process()
+  with Fs, Disk, FileInfo, FileControl = edit killed {
+    record = recover(io.open_to_write("store"))
+    Disk.restart(0)
+    expect read_copy(io.open("store"), each(primary_at, backup_at))?.record == record
+  }
+}
+
 // The failed recovery leaves a copy that reads back well, though the disk still has it torn.
 test "a power cut, a failed recovery and another power cut leave the old record or the new one" {
   create_file("store", "first")
-  _ = commit_until_power_fails("second", each(0..9), each(0..6))
+  _ = commit_until_power_fails("second", each(0..11), each(0..6))
   previous = committed()
 
   Fs.failing_changes = [each(0..3)]
@@ -95,7 +113,7 @@ test "no run of faults loses a commit, or brings back one that recovery discarde
     record = "record {n / 2}"
     is_commit = rng.below(2) == 0
     is_power_cut = rng.below(2) == 0
-    after_changes = rng.below(if is_commit { 9 } else { 4 })
+    after_changes = rng.below(if is_commit { 13 } else { 8 })
     if is_power_cut {
       Disk.power_loss_after = after_changes
     } else {
@@ -146,7 +164,11 @@ test "a copy that's left behind at any time never brings back an earlier commit,
 
     possible = [told]
     {
-      if rng.below(2) == 0 { expect recover(file) == told.bytes }
+      if rng.below(2) == 0 {
+        recovered = recover(file)
+        expect recovered == told.bytes
+      }
+
       possible.push("next")
       publish(file, "next")
       possible = ["next"]
