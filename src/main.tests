@@ -86,6 +86,8 @@ test "a command that's refused says why, and changes nothing" with scenarios {
     expect run_command("absent create vase") == refused(`"absent": no such file or folder`)
     expect run_command("scans/deed create vase")
       == refused("the store is damaged: it has no header, or isn't a store")
+    expect run_command("scans/deed check")
+      == refused("the store is damaged: it has no header, or isn't a store")
     expect output("list") + output("read vase") == "12 vase\nDuke of Alba"
   })
 }
@@ -203,5 +205,68 @@ test "a deletion stays done when the disk loses the write of the first page" wit
     expect run_command("museum read urn") == refused("there's no dossier for urn")
     expect output("check").starts_with("ok dossiers=0 ")
     expect output("create vase") + output("list") == "0 vase\n"
+  })
+}
+
+const urn_and_vase = """
+  create urn
+  write urn 0 --text Duke
+  write urn 8192 --text deed
+  create vase
+  write vase 0 --text Alba
+  """
+
+// The urn's index is page 4. If the vase spills too, its index is page 7.
+fn with_urn_and_vase(does_vase_spill: Bool, scene: fn()) {
+  spill = if does_vase_spill { "write vase 8192 --text deed" } else { "" }
+  scenarios.run(main, autostart: false, () => {
+    expect output("init") + output("session", "{urn_and_vase}\n{spill}\ncommit\n") == "committed\n"
+    scene()
+  })
+}
+
+fn damage_page(number: Int) {
+  var contents = store_file()
+  contents[number * 4096 + 100] = 'X'
+  write_file("museum", contents)
+}
+
+test "a dossier is deleted and entered again, even if its index is damaged" with scenarios {
+  with_urn_and_vase(false, () => {
+    expect output("stat urn") == "size=8196 index_levels=1 data_pages=2 index_pages=1\n"
+    expect output("session", "delete urn\nlist\nrollback\nread urn 8192\n") == "4 vase\ndeed"
+    if each(false, true) { damage_page(4) }
+
+    expect output("session", "delete urn\nlist\nrollback\nread urn 0 4\n") == "4 vase\nDuke"
+    expect output("delete urn") == ""
+    expect run_command("museum read urn") == refused("there's no dossier for urn")
+    expect output("check").starts_with("ok dossiers=1 data_pages=1 index_pages=0 ")
+
+    script = """
+      create urn
+      extend urn 8196
+      commit
+      read urn 0 4 --hex
+      read urn 8192 --hex
+      stat urn
+      read vase
+      """
+    expect output("session", script)
+      == "committed\n00000000\n00000000\nsize=8196 index_levels=1 data_pages=0 index_pages=0\nAlba"
+  })
+}
+
+test "two dossiers with damaged indexes are deleted in turn" with scenarios {
+  with_urn_and_vase(true, () => {
+    for number in [4, 7] { damage_page(number) }
+    expect output("delete urn") == ""
+
+    expect output("create bowl") + output("write bowl 0 --text {"x".repeat(100_000)}") == ""
+    expect output("read vase 0 4") == "Alba"
+    expect run_command("museum read vase")
+      == refused("the store is damaged: page 7 doesn't match its checksum")
+
+    expect output("delete vase") == ""
+    expect output("check").starts_with("ok dossiers=1 data_pages=25 index_pages=1 ")
   })
 }
