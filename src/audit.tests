@@ -1,4 +1,5 @@
 import system { FakeDisk }
+import ./helpers { Damage, damage_page }
 import ./store { Store }
 
 with Fs, Disk, FileInfo, FileControl = FakeDisk.new()
@@ -49,20 +50,6 @@ test "damage to any page is reported, or else does no harm" {
 
   // These are the vase's three pages, the catalog's two and the page map. A header has a spare.
   expect reports == 6
-}
-
-type Damage = flipped_byte | zeroed | replaced_by_next | cut_off
-
-fn damage_page(number: Int, damage: Damage) {
-  intact = io.read("store")
-  file = io.open_to_write("store")
-  at = number * page_size
-  match damage {
-    :flipped_byte => file.write_at(at + 20, [~intact[at + 20]])
-    :zeroed => file.write_at(at, List.filled(page_size, u8(0)))
-    :replaced_by_next => file.write_at(at, intact[(at + page_size) % intact.size..][..page_size])
-    :cut_off => file.resize(at + 100)
-  }
 }
 
 // A writer copies pages and gives them new checksums, so it could hide their damage for good.

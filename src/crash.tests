@@ -167,3 +167,21 @@ test "if the disk loses the write of any page, I get the last commit or I'm told
     write_file("museum", after)
   })
 }
+
+test "whatever fails, a damaged dossier is deleted completely or not at all" with scenarios {
+  with_store(() => {
+    // Page 12 is the urn's index, and page 9 is the vase's.
+    var contents = store_file()
+    is_vase_damaged = each(false, true)
+    contents[12 * page_size] ^= 1
+    if is_vase_damaged { contents[9 * page_size] ^= 1 }
+    write_file("museum", contents)
+    expect run_command("museum stat urn").exit_code == 1
+    expect run_command("museum stat vase").exit_code == Int(is_vase_damaged)
+
+    shown: List<Text> = ["museum list", "museum read vase 0 4096", "museum read urn 0 4096"]
+    check_all_or_nothing("museum delete urn", reads: shown)
+    expect run_command("museum list").stdout == "8800 vase\n"
+    if is_vase_damaged { expect run_command("museum delete vase").exit_code == 0 }
+  })
+}

@@ -1,9 +1,24 @@
 import bitset { BitSet }
 import io
 import ./header
+import ./page { page_size }
 import ./pager { Pager }
 
 pub fn empty_pager() -> Pager {
   header.create_file("store", [])
   Pager.new(io.open_to_write("store"), BitSet.new())
+}
+
+pub type Damage = flipped_byte | zeroed | replaced_by_next | cut_off
+
+pub fn damage_page(number: Int, damage: Damage) {
+  intact = io.read("store")
+  file = io.open_to_write("store")
+  at = number * page_size
+  match damage {
+    :flipped_byte => file.write_at(at + 20, [~intact[at + 20]])
+    :zeroed => file.write_at(at, List.filled(page_size, u8(0)))
+    :replaced_by_next => file.write_at(at, intact[(at + page_size) % intact.size..][..page_size])
+    :cut_off => file.resize(at + 100)
+  }
 }
