@@ -1,9 +1,5 @@
 # Notes
 
-## Open questions
-- Should there be a way to drop a dossier whose index is damaged? Today it keeps its name and its
-  pages, and `check` fails, until the rest is copied to a new store. A repair command could free it.
-
 ## Rules that must always hold
 1. Once I'm told that a commit is done, it's all there, whenever the program is killed or the power
    fails.
@@ -15,6 +11,8 @@
 7. If a page that I need is damaged, I'm told so. I'm never given wrong bytes.
 8. If the disk loses any one write, I get the last commit that I was told of, or I'm told of damage.
    I'm never given an earlier commit.
+9. Deleting a damaged dossier never frees a page that another dossier still reaches, even another
+   damaged one, and a kill leaves the deletion all done or not done.
 
 ## Other rules
 - Only `init` makes a store, and it never replaces a file.
@@ -44,4 +42,7 @@
 - On a full disk, `delete` may fail, leaving the store whole. No pages are held in reserve.
 - `check` says `ok` when one header copy is damaged or out of date, since a crash can look the same.
   The next writer mends it.
-- Other damage isn't repaired, and a dossier with a damaged index can't be deleted.
+- `delete` works however many of that dossier's data and index pages are damaged. Pages that were
+  below a damaged index page stay in use while another index, or part of the catalog, is damaged.
+  Deleting the last dossier with a damaged index frees them.
+- Damage to the catalog or the page map is reported, and isn't repaired.

@@ -33,7 +33,7 @@ pub fn check_store(path: Path) -> Report {
   store.inspect(path, view => {
     entries = view.catalog.entries(view.file)
     dossiers = entries.map(entry => entry.1)
-    bookkeeping = view.catalog.own_blobs() + [view.page_map]
+    bookkeeping = view.bookkeeping()
     reached = reach_once(view.file, dossiers + bookkeeping)
     marked = PageMap.load(view.file, view.page_map).used_pages(view.file)
     if not marked.has_all(reached) { fail Damaged { problem: "a page in use is marked as free" } }

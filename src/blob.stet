@@ -243,6 +243,22 @@ pub fn Blob.replace_all(edit self, edit pager: Pager, data: [u8]) {
   @write(edit pager, 0, data)
 }
 
+// Releases the pages of a blob that's being dropped. Returns false if a damaged index hid some.
+pub fn Blob.discard(self, edit pager: Pager) -> Bool {
+  claim if succeeds { result == page.load never failed }
+  claim every pages: Pages {
+    if succeeds and pages.agree() {
+      every n: Int {
+        released = (old pager).uses(n) - pager.uses(n)
+        0 <= released <= @links_to(pages, n) and (not result or released == @links_to(pages, n))
+      }
+    }
+  }
+
+  pager.release(@first_page)
+  @overflow().discard(edit pager)
+}
+
 // Only a faulty engine leaves anything there, and an extension would bring it back.
 pub fn Blob.has_anything_past_end(self, file: io.File) -> Bool {
   claim every pages: Pages {
@@ -271,9 +287,21 @@ pub fn Blob.page_numbers(self, file: io.File) -> BitSet {
   }
 
   var found = BitSet.new()
+  @add_pages_to(file, edit found)
+  found
+}
+
+pub fn Blob.add_pages_to(self, file: io.File, edit found: BitSet) {
+  claim every pages: Pages {
+    if succeeds and pages.agree() {
+      every n: Int {
+        found.has(n) == ((old found).has(n) or @links_to(pages, n) > 0)
+      }
+    }
+  }
+
   @first().add_pages_to(file, edit found)
   @overflow().add_pages_to(file, edit found)
-  found
 }
 
 fn Blob.first(self) -> Tree { Tree { root: @first_page, levels: 0 } }

@@ -181,6 +181,9 @@ test "whatever fails, a damaged dossier is deleted completely or not at all" wit
 
     shown: List<Text> = ["museum list", "museum read vase 0 4096", "museum read urn 0 4096"]
     check_all_or_nothing("museum delete urn", reads: shown)
+
+    // That leaves the store as the fault left it, with the urn or without.
+    _ = run_command("museum delete urn")
     expect run_command("museum list").stdout == "8800 vase\n"
     if is_vase_damaged { expect run_command("museum delete vase").exit_code == 0 }
   })

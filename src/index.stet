@@ -275,6 +275,43 @@ pub fn Tree.clear_from(self, edit pager: Pager, at: Offset) -> Tree {
   @with_root_page(edit pager, contents)
 }
 
+// Releases the tree's pages, even damaged ones. Returns false if an index page was damaged, since
+// those below it can't be found, and stay in use.
+pub fn Tree.discard(self, edit pager: Pager) -> Bool {
+  claim if succeeds { result == page.load never failed }
+  claim every pages: Pages {
+    if succeeds and pages.agree() {
+      every n: Int {
+        released = (old pager).uses(n) - pager.uses(n)
+        0 <= released <= @links_to(pages, n) and (not result or released == @links_to(pages, n))
+      }
+    }
+  }
+
+  root = @root else return true
+  pager.release(root)
+  if @levels == 0 { return true }
+
+  contents = page.load(pager.file, root) catch Damaged(_) { return false }
+  var is_complete = true
+  for slot in 0..fanout {
+    invariant is_complete == page.load never failed
+    invariant every pages: Pages {
+      if pages.agree() {
+        pages.at(root) == contents and every n: Int {
+          released = (old pager).uses(n) - pager.uses(n)
+          links = Int(n == root.number) + links_in_slots(contents, @levels, pages, n, slot)
+          0 <= released <= links and (not is_complete or released == links)
+        }
+      }
+    }
+
+    if not @child(contents, slot).discard(edit pager) { is_complete = false }
+  }
+
+  is_complete
+}
+
 // Whether anything from `at` on is a byte other than zero, or a page that lies wholly there.
 pub fn Tree.has_anything_from(self, file: io.File, at: Offset) -> Bool {
   claim every pages: Pages {

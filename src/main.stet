@@ -51,9 +51,12 @@ claim before Catalog.put(_, _, _, dossier) inside Store.create,
     }
   }
 
-// No dossier is removed while it still has pages, which would never be freed.
+// No dossier is removed until the pages that its index leads to have been released.
 claim before Catalog.remove(_, _, item) inside Store.delete {
-  last Catalog.put(_, _, emptied, dossier) returned _ and emptied == item and dossier == Blob {}
+  last Catalog.find(_, _, sought) returned some(found)
+    and sought == item
+    and last Blob.discard(dossier, _) returned _
+    and dossier == found
 }
 
 // Keeps a museum's provenance dossiers in one crash-safe file.

@@ -96,6 +96,24 @@ pub fn Pager.release(edit self, link: Link?) {
   @space.release(number)
 }
 
+pub fn Pager.release_all_but(edit self, kept: BitSet) {
+  claim every n: Int {
+    @space.used.has(n) == ((old @space).used.has(n) and kept.has(n))
+  }
+
+  var others = copy @space.used
+  others.remove_all(kept)
+  numbers = others.list()
+  for done, number in numbers {
+    invariant identical(@space.committed, old @space.committed)
+    invariant every n: Int {
+      @space.used.has(n) == ((old @space).used.has(n) and not numbers[..done].has(n))
+    }
+
+    @space.release(number)
+  }
+}
+
 pub fn Pager.rewrite(edit self, link: Link?, contents: [u8]) -> Link? {
   @release(link)
   @store(contents)

@@ -1,5 +1,6 @@
 // The engine's interface: a file of dossiers, which has one writer or any number of readers at a
 // time. The others wait for their turn.
+import bitset { BitSet }
 import bytes { Bytes }
 import io
 import shlex
@@ -64,6 +65,38 @@ pub fn inspect<T: Owned, E>(path: Path, look: fn(View) -> T fails E) -> T {
 
 pub fn View.dossier(self, item: Item) -> Blob {
   @catalog.find(@file, item) else fail Refusal.missing(item)
+}
+
+// The blobs that the catalog and the page map are saved in.
+pub fn View.bookkeeping(self) -> List<Blob> { @catalog.own_blobs() + [@page_map] }
+
+// Every page that a dossier, the catalog or the page map reaches. It reads no dossier's data pages.
+fn View.reached_pages(self) -> BitSet {
+  claim every pages: Pages {
+    if succeeds and pages.agree() {
+      last Catalog.entries returned entries and every n: Int {
+        result.has(n) == reaches(entries.map(entry => entry.1) + @bookkeeping(), pages, n)
+      }
+    }
+  }
+
+  blobs = @catalog.entries(@file).map(entry => entry.1) + @bookkeeping()
+  var reached = BitSet.new()
+  for done, blob in blobs {
+    invariant every pages: Pages {
+      if pages.agree() {
+        every n: Int { reached.has(n) == reaches(blobs[..done], pages, n) }
+      }
+    }
+
+    blob.add_pages_to(@file, edit reached)
+  }
+
+  reached
+}
+
+spec fn reaches(blobs: [Blob], pages: Pages, number: Int) -> Bool {
+  any blob in blobs { blob.links_to(pages, number) > 0 }
 }
 
 // A writer. Dropping it discards the changes since its last commit.
@@ -213,19 +246,53 @@ pub fn Store.extend(edit self, item: Item, size: Offset) {
   @change(item, (edit dossier, edit pager) => dossier.extend(edit pager, size))
 }
 
+// This works even if the dossier's pages are damaged.
 pub fn Store.delete(edit self, item: Item) {
-  // The name that's removed is the one whose pages have just been freed.
-  claim before Catalog.remove(_, _, name) {
-    name == item
-      and last Store.shorten(_, emptied, size) returned _
-      and emptied == item
-      and size == 0
-  }
-
+  claim before Catalog.remove(_, _, name) { name == item }
   claim if succeeds { Catalog.remove returned _ }
 
-  @shorten(item, 0)
+  // It frees just the dossier's own pages, and reads no other dossier, unless some were hidden.
+  claim before View.reached_pages(_) {
+    last Blob.discard returned false and Catalog.remove returned _
+  }
+
+  claim every pages: Pages {
+    if succeeds and pages.agree() {
+      last Catalog.find returned some(was)
+        and (View.reached_pages called or Blob {}.accounts_for(was, @pager, old @pager, pages))
+    }
+  }
+
+  // A page that the dossier didn't reach is freed only if all that's left was read, and none of it
+  // reaches that page. Then nothing else stays in use.
+  claim every pages: Pages {
+    if succeeds and pages.agree() {
+      last Catalog.find returned some(was) and every n: Int {
+        if was.links_to(pages, n) == 0 and @pager.uses(n) != (old @pager).uses(n) {
+          any View.reached_pages returned reached { not reached.has(n) }
+        }
+      }
+    }
+  }
+
+  claim if succeeds {
+    every View.reached_pages returned reached { reached.has_all(@pager.space.used) }
+  }
+
+  dossier = @view().dossier(item)
+  @is_half_changed = true
+  is_complete = dossier.discard(edit @pager)
   @catalog.remove(@pager.file, item)
+  @is_half_changed = false
+
+  if not is_complete { @release_unreached() }
+}
+
+// Finds the pages that a damaged index hid, as those that nothing else reaches. If another index is
+// damaged too, any of them could be below that one, so they wait until its dossier is deleted.
+fn Store.release_unreached(edit self) {
+  reached = @view().reached_pages() catch Damaged(_) { return }
+  @pager.release_all_but(reached)
 }
 
 // If this fails, the store has either all of the changes or none of them.
