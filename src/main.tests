@@ -235,7 +235,10 @@ test "a dossier is deleted and entered again, even if its index is damaged" with
   with_urn_and_vase(false, () => {
     expect output("stat urn") == "size=8196 index_levels=1 data_pages=2 index_pages=1\n"
     expect output("session", "delete urn\nlist\nrollback\nread urn 8192\n") == "4 vase\ndeed"
-    if each(false, true) { damage_page(4) }
+    if each(false, true) {
+      damage_page(4)
+      expect run_command("museum check") == refused("the dossier for urn is damaged")
+    }
 
     expect output("session", "delete urn\nlist\nrollback\nread urn 0 4\n") == "4 vase\nDuke"
     expect output("delete urn") == ""
@@ -259,7 +262,11 @@ test "a dossier is deleted and entered again, even if its index is damaged" with
 test "two dossiers with damaged indexes are deleted in turn" with scenarios {
   with_urn_and_vase(true, () => {
     for number in [4, 7] { damage_page(number) }
+    expect run_command("museum check")
+      == refused("the dossier for urn is damaged\ndossiers: the dossier for vase is damaged")
+
     expect output("delete urn") == ""
+    expect run_command("museum check") == refused("the dossier for vase is damaged")
 
     expect output("create bowl") + output("write bowl 0 --text {"x".repeat(100_000)}") == ""
     expect output("read vase 0 4") == "Alba"
@@ -268,5 +275,33 @@ test "two dossiers with damaged indexes are deleted in turn" with scenarios {
 
     expect output("delete vase") == ""
     expect output("check").starts_with("ok dossiers=1 data_pages=25 index_pages=1 ")
+  })
+}
+
+test "check quotes a damaged dossier's name, and gives all of a long one" with scenarios {
+  name = each("'Sèvres urn'", `'a \ "b"'`, "x".repeat(2000))
+  scenarios.run(main, autostart: false, () => {
+    script = "create {name}\nwrite {name} 0 --text Duke\ncommit\n"
+    expect output("init") + output("session", script) == "committed\n"
+    damage_page(2)
+    expect run_command("museum check") == refused("the dossier for {name} is damaged")
+  })
+}
+
+test "check reports a damaged catalog or page map, which no deletion mends" with scenarios {
+  with_urn_and_vase(false, () => {
+    // Pages 6 and 7 are buckets of the catalog, 8 is its directory, and 9 is the page map.
+    number = each(6..=9)
+    damage_page(number)
+    problem = "the store is damaged: page {number} doesn't match its checksum"
+    expect run_command("museum check") == refused(problem)
+
+    // Without the catalog, there are no names to give.
+    damage_page(4)
+    named = if number == 9 { "the dossier for urn is damaged\ndossiers: " } else { "" }
+    expect run_command("museum check") == refused(named + problem)
+
+    _ = run_command("museum delete urn")
+    expect run_command("museum check") == refused(named + problem)
   })
 }
