@@ -278,6 +278,26 @@ test "two dossiers with damaged indexes are deleted in turn" with scenarios {
   })
 }
 
+test "whichever of their pages are damaged, check names just those dossiers" with scenarios {
+  with_urn_and_vase(true, () => {
+    var stderr = ""
+    for (item, first_page) in [("urn", 2), ("vase", 5)] {
+      pages = each(0..8)  // This has a bit for each of the dossier's three pages.
+      for n in 0..3 {
+        if ((pages >> n) & 1) == 1 { damage_page(first_page + n) }
+      }
+
+      if pages != 0 { stderr.add("dossiers: the dossier for {item} is damaged\n") }
+    }
+
+    if stderr.is_empty() {
+      expect output("check").starts_with("ok dossiers=2 ")
+    } else {
+      expect run_command("museum check") == CommandResult { exit_code: 1, stderr }
+    }
+  })
+}
+
 test "check quotes a damaged dossier's name, and gives all of a long one" with scenarios {
   name = each("'Sèvres urn'", `'a \ "b"'`, "x".repeat(2000))
   scenarios.run(main, autostart: false, () => {
