@@ -45,4 +45,8 @@
 - `delete` works however many of that dossier's data and index pages are damaged. Pages that were
   below a damaged index page stay in use while another index, or part of the catalog, is damaged.
   Deleting the last dossier with a damaged index frees them.
-- Damage to the catalog or the page map is reported, and isn't repaired.
+- `check` prints a line on standard error for each dossier with a damaged data or index page, in the
+  order of `list`, prints nothing on standard output, and exits with 1. A damaged page map adds a
+  last line. If the catalog is damaged, it reports only that.
+- Damage to the catalog or the page map isn't repaired.
+- A read that the disk refuses isn't counted as damage. It fails the command, even `delete`.

@@ -16,6 +16,16 @@ pub data Report {
   free_pages: Int,
 }
 
+// These items' dossiers have damaged pages, and so may the page map.
+pub data DamagedDossiers { items: List<Text>, page_map: Damaged? }
+
+// One line for each dossier, and then one for the page map if it's damaged.
+pub fn DamagedDossiers.lines(self) -> List<Text> {
+  var lines = @items.map(item => "the dossier for {shlex.quote(item)} is damaged")
+  if @page_map is some(damage) { lines.push("{damage}") }
+  lines
+}
+
 pub fn count_pages(file: io.File, blobs: [Blob]) -> PageCounts {
   var counts = PageCounts {}
   for blob in blobs {
@@ -34,7 +44,15 @@ pub fn check_store(path: Path) -> Report {
     entries = view.catalog.entries(view.file)
     dossiers = entries.map(entry => entry.1)
     bookkeeping = view.bookkeeping()
-    reached = reach_once(view.file, dossiers + bookkeeping)
+    reached = reach_once(view.file, dossiers + bookkeeping) catch Damaged(first) {
+      hurt = entries.filter(entry => find_damage(view.file, entry.1) is not none)
+      if hurt.is_empty() { fail first }
+      fail DamagedDossiers {
+        items: hurt.map(entry => entry.0),
+        page_map: find_damage(view.file, view.page_map),
+      }
+    }
+
     marked = PageMap.load(view.file, view.page_map).used_pages(view.file)
     if not marked.has_all(reached) { fail Damaged { problem: "a page in use is marked as free" } }
     if not reached.has_all(marked) { fail Damaged { problem: "an unused page isn't free" } }
@@ -60,6 +78,11 @@ fn check_end(file: io.File, blob: Blob, name: Str) {
   if blob.has_anything_past_end(file) {
     fail Damaged { problem: "there are stray bytes past the end of {name}" }
   }
+}
+
+fn find_damage(file: io.File, blob: Blob) -> Damaged? {
+  blob.each_page(file, (link, _) => _ = page.load(file, link)) catch Damaged(found) { return found }
+  none
 }
 
 fn reach_once(file: io.File, blobs: [Blob]) -> BitSet {

@@ -36,20 +36,35 @@ fn expect_right_contents() {
   expect contents == scan.bytes
 }
 
+type Finding = sound | vase_damaged | store_damaged
+
+fn finding() -> Finding {
+  _ = check_store("store") catch e {
+    match e {
+      Damaged(_) => return :store_damaged
+      DamagedDossiers(found) if found.items == ["vase"] => return :vase_damaged
+      else => fail e
+    }
+  }
+
+  :sound
+}
+
 test "damage to any page is reported, or else does no harm" {
   make_store()
   intact = io.read("store")
-  var reports = 0
+  var findings = List<Finding>()
   for at in 0..intact.size by page_size {
     Fs.files["store"] = intact
     io.open_to_write("store").write_at(at + 20, [~intact[at + 20]])
-    _ = check_store("store") catch Damaged(_) { reports += 1 }
+    findings.push(finding())
 
-    expect_right_contents() catch Damaged(_) { expect check_store("store") fails Damaged { .. } }
+    expect_right_contents() catch Damaged(_) { expect finding() != :sound }
   }
 
   // These are the vase's three pages, the catalog's two and the page map. A header has a spare.
-  expect reports == 6
+  expect findings.count(found => found is :vase_damaged) == 3
+  expect findings.count(found => found is :store_damaged) == 3
 }
 
 // A writer copies pages and gives them new checksums, so it could hide their damage for good.
@@ -67,11 +82,11 @@ test "a writer never passes damage off as good bytes" {
     writer.commit()
     expected = concat(["s!", scan[2..5000], List.filled(1000, u8(0))])
   } catch Damaged(_) {
-    expect check_store("store") fails Damaged { .. }
+    expect finding() != :sound
   }
 
   contents = read_vase() catch Damaged(_) {
-    expect check_store("store") fails Damaged { .. }
+    expect finding() != :sound
     return
   }
 

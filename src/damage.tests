@@ -80,9 +80,19 @@ fn contents_of(pages: BitSet) -> List<List<u8>> {
   pages.list().map(number => file.read_exact(number * page_size, page_size) else [])
 }
 
+fn expect_check_to_name_damaged(dossiers: Map<Text, Known>) {
+  items = dossiers.keys().filter(item => not dossiers[item].damaged.is_empty()).sorted()
+  if items.is_empty() {
+    expect audit.check_store("store").dossiers == dossiers.size
+  } else {
+    expect audit.check_store("store") fails audit.DamagedDossiers { items, page_map: none }
+  }
+}
+
 test "damaged dossiers are deleted in any order, and free their own pages and no others" {
   var rng = random.new(each(0..100))
   var dossiers = make_damaged_store(edit rng), serial = 0
+  expect_check_to_name_damaged(dossiers)
   while not dossiers.is_empty() {
     var writer = Store.open("store"), left = copy dossiers
     var must_be_freed = BitSet.new(), must_be_kept = BitSet.new()
@@ -132,10 +142,7 @@ test "damaged dossiers are deleted in any order, and free their own pages and no
     if left.all((_, known) => known.hidden.is_empty()) { expect must_be_kept.has_all(used) }
 
     _ = take writer
-    if left.all((_, known) => known.damaged.is_empty()) {
-      expect audit.check_store("store").dossiers == left.size
-    }
-
+    expect_check_to_name_damaged(left)
     dossiers = left
   }
 }

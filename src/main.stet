@@ -108,7 +108,13 @@ fn main() -> u8 {
 
   paths = Paths { store: options.store.path(), files: options.files?.path() else "." }
   run(options.command, paths) catch e {
-    return io.report(1, "dossiers: {system.unquoted_line("{e}")}")
+    match e {
+      audit.DamagedDossiers(found) => {
+        for line in found.lines() { io.print_error("dossiers: {line}") }  // A log cuts long names.
+        return 1
+      }
+      else => return io.report(1, "dossiers: {system.unquoted_line("{e}")}")
+    }
   }
 
   0

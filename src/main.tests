@@ -299,7 +299,7 @@ test "whichever of their pages are damaged, check names just those dossiers" wit
 }
 
 test "check quotes a damaged dossier's name, and gives all of a long one" with scenarios {
-  name = each("'Sèvres urn'", `'a \ "b"'`, "x".repeat(2000))
+  name = each("'Sèvres urn'", `'a '\\' "b"'`, "x".repeat(2000))
   scenarios.run(main, autostart: false, () => {
     script = "create {name}\nwrite {name} 0 --text Duke\ncommit\n"
     expect output("init") + output("session", script) == "committed\n"
