@@ -147,6 +147,44 @@ test "damaged dossiers are deleted in any order, and free their own pages and no
   }
 }
 
+test "wherever the file is cut among the dossiers' pages, deleting those that it hurt mends the store" {
+  store.initialize("store")
+  var writer = Store.open("store"), rng = random.new(0)
+  items: List<Text> = ["urn", "vase", "clock"]
+  for item in ["spacer"] + items {
+    writer.create(item)
+    writer.write(item, 0, "x".repeat(if item == "spacer" { 40_000 } else { 9000 }))
+  }
+
+  // The catalog and the page map move down into the spacer's pages.
+  writer.commit()
+  writer.delete("spacer")
+  writer.commit()
+  for item in items { writer.extend(item, 9001) }
+  writer.commit()
+
+  var dossiers = Map.of(items, item => (item, survey(writer.view(), edit rng, item, 0)))
+  _ = take writer
+  cut = each(13..25)  // Each dossier has four of these pages.
+  damage_page(cut, :cut_off)
+  for item in items {
+    for number in dossiers[item].pages.iter_from(cut).list() { dossiers[item].damaged.add(number) }
+  }
+
+  for item in if each(true, false) { items } else { items.reversed() } {
+    expect_check_to_name_damaged(dossiers)
+    if dossiers[item].damaged.is_empty() { continue }
+
+    var next = Store.open("store")
+    next.delete(item)
+    next.commit()
+    _ = dossiers.swap_remove(item)
+  }
+
+  expect dossiers.size == (cut - 13) / 4
+  expect audit.check_store("store").dossiers == dossiers.size
+}
+
 test "a damaged dossier is deleted even if another part of the catalog can't be read" {
   store.initialize("store")
   var writer = Store.open("store")
