@@ -1,5 +1,11 @@
 # Notes
 
+## Open questions
+- What if a damaged index reads well again, say because its page was restored from a copy? Pages that
+  an earlier deletion left in use for its sake then stay in use, and `check` says "an unused page
+  isn't free" until some other dossier with a damaged index is deleted. Nothing is lost. A repair
+  command could free them, but a sound dossier's deletion can't look for them and stay fast.
+
 ## Rules that must always hold
 1. Once I'm told that a commit is done, it's all there, whenever the program is killed or the power
    fails.
@@ -48,5 +54,7 @@
 - `check` prints a line on standard error for each dossier with a damaged data or index page, in the
   order of `list`, prints nothing on standard output, and exits with 1. A damaged page map adds a
   last line. If the catalog is damaged, it reports only that.
+- While pages in use are cut off the end of the file, a writer refuses every command but `delete`,
+  and a session's `commit` and `rollback`.
 - Damage to the catalog or the page map isn't repaired.
 - A read that the disk refuses isn't counted as damage. It fails the command, even `delete`.

@@ -8,6 +8,7 @@ import ./audit
 import ./blob { levels_for }
 import ./catalog { Item }
 import ./index { Offset }
+import ./page { Damaged }
 import ./store { Store, View }
 
 pub type Command =
@@ -46,6 +47,11 @@ const chunk_size = 1 << 20
 // Runs a command on an open store, and doesn't commit.
 pub fn perform(edit writer: Store, command: Command, paths: Paths) {
   claim Store.commit never called
+
+  // A deletion can mend that, by freeing the pages that were lost.
+  if command is not :delete(_) and writer.is_cut_short() {
+    fail Damaged { problem: "the file has been cut short" }
+  }
 
   match command {
     :create(item) => writer.create(item)

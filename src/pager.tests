@@ -28,7 +28,7 @@ test "pages after the last committed one are cut off" {
   var pager = empty_pager()
   for _ in 0..3 { _ = pager.store(page_of(1)) }
   expect Pager.new(io.open_to_write("store"), BitSet.of([3])).file.size() == 4 * page_size
-  expect Pager.new(io.open_to_write("store"), BitSet.of([4])) fails Damaged { .. }
+  expect Pager.new(io.open_to_write("store"), BitSet.of([4])).is_cut_short()
 }
 
 test "releasing a page twice is reported" {

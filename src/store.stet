@@ -348,6 +348,8 @@ pub fn Store.commit(edit self) {
   @is_half_changed = false
 }
 
+pub fn Store.is_cut_short(self) -> Bool { @pager.is_cut_short() }
+
 pub fn Store.has_changes(self) -> Bool { @catalog.has_changes() }
 
 // Discards the changes since the last commit.
