@@ -35,3 +35,11 @@ expect_equal "$(dossiers read vase 1000 | cksum)" "$(head -c $((size - 1000)) /d
 expect_equal "$(cat acknowledged)" committed
 expect_equal "$(dossiers read item12345)" owner12345
 expect_equal "$(dossiers check | cut -d ' ' -f 1-2)" "ok dossiers=20002"
+
+# These 4 MB are some of the urn's data and index pages.
+dd if=/dev/zero of=museum bs=4096 seek=10000 count=1000 conv=notrunc 2> /dev/null
+expect_equal "$(dossiers check 2>&1)" "dossiers: the dossier for urn is damaged"
+dossiers delete urn
+expect_equal "$(dossiers check | cut -d ' ' -f 1-4)" \
+  "ok dossiers=20001 data_pages=20001 index_pages=0"
+expect_equal "$(dossiers read item12345)" owner12345
