@@ -251,6 +251,9 @@ pub fn Store.delete(edit self, item: Item) {
   claim before Catalog.remove(_, _, name) { name == item }
   claim if succeeds { Catalog.remove returned _ }
 
+  // One that fails partway can't be committed.
+  claim if Blob.discard called { @is_half_changed == fails }
+
   // It frees just the dossier's own pages, and reads no other dossier, unless some were hidden.
   claim before View.reached_pages(_) {
     last Blob.discard returned false and Catalog.remove returned _
@@ -275,6 +278,7 @@ pub fn Store.delete(edit self, item: Item) {
     }
   }
 
+  claim if succeeds { Blob.discard returned true or View.reached_pages called }
   claim if succeeds {
     every View.reached_pages returned reached { reached.has_all(@pager.space.used) }
   }
@@ -283,15 +287,15 @@ pub fn Store.delete(edit self, item: Item) {
   @is_half_changed = true
   is_complete = dossier.discard(edit @pager)
   @catalog.remove(@pager.file, item)
-  @is_half_changed = false
-
   if not is_complete { @release_unreached() }
+  @is_half_changed = false
 }
 
 // Finds the pages that a damaged index hid, as those that nothing else reaches. If another index is
 // damaged too, any of them could be below that one, so they wait until its dossier is deleted.
 fn Store.release_unreached(edit self) {
-  reached = @view().reached_pages() catch Damaged(_) { return }
+  view = View { file: @pager.file, catalog: @catalog, page_map: @page_map.blob }
+  reached = view.reached_pages() catch Damaged(_) { return }
   @pager.release_all_but(reached)
 }
 
