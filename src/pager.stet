@@ -7,7 +7,7 @@ import ./header
 import ./page { Damaged, Link, header_pages, page_size }
 import ./space { Space }
 
-pub type Pager { pub readonly file: io.File, pub readonly space: Space, was_cut_short: Bool }
+pub type Pager { pub readonly file: io.File, pub readonly space: Space }
   // Only a commit changes which pages count as committed.
   claim every method except [commit] {
     every n: Int { @space.committed.has(n) == (old @space).committed.has(n) }
@@ -31,8 +31,7 @@ pub fn Pager.new(take file: io.File, committed: BitSet) -> Pager {
 
   space = Space.new(committed)
   trim(file, space)
-  was_cut_short = file.size() < space.end * page_size
-  Pager { file, space, was_cut_short }
+  Pager { file, space }
 }
 
 fn trim(file: io.File, space: Space) {
@@ -42,7 +41,7 @@ fn trim(file: io.File, space: Space) {
 
 // Whether a page that's in use is past the end of the file.
 pub fn Pager.is_cut_short(self) -> Bool {
-  @was_cut_short and @space.used.last() is some(last) and @file.size() < (last + 1) * page_size
+  @space.used.last() is some(last) and @file.size() < (last + 1) * page_size
 }
 
 // Returns none for a page of zeros, which becomes a hole. Any other page is written whole, so

@@ -104,6 +104,7 @@ pub type Store {
   pager: Pager,
   catalog: Catalog,
   page_map: PageMap,
+  was_cut_short: Bool,  // when it was opened, so that a whole file needn't be measured again
 
   // A change or a commit that fails partway leaves this set. The pages may then disagree with the
   // catalog, so the store has to be dropped and opened again.
@@ -159,7 +160,9 @@ pub fn Store.open(path: Path) -> Store {
   catalog = Catalog.load(file, record.catalog)
   page_map = PageMap.load(file, record.page_map)
   committed = page_map.used_pages(file)
-  Store { pager: Pager.new(file, committed), catalog, page_map }
+  pager = Pager.new(file, committed)
+  was_cut_short = pager.is_cut_short()
+  Store { pager, catalog, page_map, was_cut_short }
 }
 
 pub fn Store.view(self) -> View {
@@ -352,7 +355,7 @@ pub fn Store.commit(edit self) {
   @is_half_changed = false
 }
 
-pub fn Store.is_cut_short(self) -> Bool { @pager.is_cut_short() }
+pub fn Store.is_cut_short(self) -> Bool { @was_cut_short and @pager.is_cut_short() }
 
 pub fn Store.has_changes(self) -> Bool { @catalog.has_changes() }
 
