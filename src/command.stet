@@ -48,7 +48,7 @@ const chunk_size = 1 << 20
 pub fn perform(edit writer: Store, command: Command, paths: Paths) {
   claim Store.commit never called
 
-  // A deletion can mend that, by freeing the pages that were lost.
+  // Only a deletion can mend a file that has lost its end, by freeing the pages that were there.
   if command is not :delete(_) and writer.is_cut_short() {
     fail Damaged { problem: "the file has been cut short" }
   }

@@ -66,7 +66,7 @@ fn make_damaged_store(edit rng: random.Rng) -> Map<Text, Known> {
 // The pages that the last commit has in use, apart from those of its catalog and page map.
 fn pages_for_dossiers(view: View) -> BitSet {
   var used = PageMap.load(view.file, view.page_map).used_pages(view.file)
-  for blob in view.catalog.own_blobs() + [view.page_map] {
+  for blob in view.bookkeeping() {
     pages = blob.page_numbers(view.file)
     expect used.has_all(pages)
     used.remove_all(pages)
@@ -147,7 +147,7 @@ test "damaged dossiers are deleted in any order, and free their own pages and no
   }
 }
 
-test "wherever the file is cut among the dossiers' pages, deleting those that it hurt mends the store" {
+test "wherever a cut falls among the dossiers' pages, deleting those that it hurt mends the store" {
   store.initialize("store")
   var writer = Store.open("store"), rng = random.new(0)
   items: List<Text> = ["urn", "vase", "clock"]
