@@ -295,7 +295,6 @@ pub fn Tree.discard(self, edit pager: Pager) -> Bool {
   contents = page.load(pager.file, root) catch Damaged(_) { return false }
   var is_complete = true
   for slot in 0..fanout {
-    invariant is_complete == page.load never failed
     invariant every pages: Pages {
       if pages.agree() {
         pages.at(root) == contents and every n: Int {

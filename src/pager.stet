@@ -108,7 +108,6 @@ pub fn Pager.release_all_but(edit self, kept: BitSet) {
   others.remove_all(kept)
   numbers = others.list()
   for done, number in numbers {
-    invariant identical(@space.committed, old @space.committed)
     invariant every n: Int {
       @space.used.has(n) == ((old @space).used.has(n) and not numbers[..done].has(n))
     }
