@@ -1,17 +1,15 @@
 # Notes
 
 ## Open questions
-- What if a damaged index reads well again, say because its page was restored from a copy? Pages that
-  an earlier deletion left in use for its sake then stay in use, and `check` says "an unused page
-  isn't free" until some other dossier with a damaged index is deleted. Nothing is lost. A repair
-  command could free them, but a sound dossier's deletion can't look for them and stay fast.
+None.
 
 ## Rules that must always hold
 1. Once I'm told that a commit is done, it's all there, whenever the program is killed or the power
    fails.
 2. Changes that I didn't commit vanish completely. I never see part of a commit.
 3. A dossier reads back exactly what I wrote, and changing one never changes another.
-4. Holes and extensions read as zeros. What was deleted or cut off never comes back, in any dossier.
+4. Holes and extensions read as zeros. What was deleted or cut off never comes back, in any dossier,
+   unless I restore it from a backup.
 5. A page is never treated as free, or written over, while a committed dossier still reaches it.
 6. A hole takes no data pages, and freed pages are used again before the file grows.
 7. If a page that I need is damaged, I'm told so. I'm never given wrong bytes.
@@ -19,18 +17,26 @@
    I'm never given an earlier commit.
 9. Deleting a damaged dossier never frees a page that another dossier still reaches, even another
    damaged one, and a kill leaves the deletion all done or not done.
+10. Even in its raw bytes, a backup holds nothing that had been deleted, cut off, written over or
+    left uncommitted, not even a deleted item's name.
+11. After a kill or a power cut, a backup is either absent or whole, and it's there if I was told
+    `copied`.
+12. A restore gives me exactly the backup's dossier or changes nothing, and it never changes another
+    dossier.
 
 ## Other rules
-- Only `init` makes a store, and it never replaces a file.
+- Only `init` and `backup` make a store, and they never replace a file, or even a broken link.
 - An item's name is any printable text that isn't empty. Names are compared byte for byte.
 - A read stops at the dossier's end, so one that starts past it prints nothing.
 - Writing no bytes doesn't extend a dossier. `shorten` refuses to grow one, and `extend` to cut one.
 - A page that holds only zeros becomes a hole, even if the zeros were written.
 - A write takes just one `--text`, `--hex` or `--file`, and refuses a second.
-- `write --file` takes a path inside the current folder, or inside `--files FOLDER`, with no `..`.
-  It refuses the store itself, whose free pages may hold deleted contents.
+- `write --file` and `restore --from` take a path inside the current folder, or inside
+  `--files FOLDER`, with no `..`. They refuse the store itself. `backup --to` takes any path in a
+  folder that exists, whatever `--files` says.
 - The first line that fails ends a session. That, or input that ends with changes pending, discards
-  what wasn't committed and exits with 1. A session can't run `init`, `check` or `session`.
+  what wasn't committed and exits with 1. A session can't run `init`, `check`, `backup` or
+  `session`.
 - In a session, a quote ends on its own line. `$'…'` can't make a NUL, bytes that aren't UTF-8 or a
   character from U+10FE80 to U+10FEFF, but `--hex` can.
 - Whichever one of the two header copies holds an earlier commit, however old, every command goes by
@@ -51,10 +57,26 @@
 - `delete` works however many of that dossier's data and index pages are damaged. Pages that were
   below a damaged index page stay in use while another index, or part of the catalog, is damaged.
   Deleting the last dossier with a damaged index frees them.
+- If a damaged index reads well again, pages that were left in use for its sake stay so, and `check`
+  says "an unused page isn't free". No command repairs that. They don't stop a backup, and aren't in
+  it.
 - `check` prints a line on standard error for each dossier with a damaged data or index page, in the
   order of `list`, prints nothing on standard output, and exits with 1. A damaged page map adds a
   last line. If the catalog is damaged, it reports only that.
 - While pages in use are cut off the end of the file, a writer refuses every command but `delete`,
-  and a session's `commit` and `rollback`.
-- Damage to the catalog or the page map isn't repaired.
+  a `restore --replace` whose deletion frees the last of them, and a session's `commit` and
+  `rollback`.
+- Damage to the catalog or the page map isn't repaired. A damaged catalog fails a backup, even with
+  `--skip-damaged`. A damaged page map doesn't matter to a backup, or in the store that's restored
+  from.
 - A read that the disk refuses isn't counted as damage. It fails the command, even `delete`.
+- `backup` is a reader, and copies the last commit. It names damaged dossiers as `check` does, exits
+  with 1 and makes no copy. With `--skip-damaged` it copies the others, even if there are none, and
+  still exits with 1.
+- Only whoever made a backup can read it, unless the store's mode lets everyone read. Then it has
+  the store's mode, less the umask. Its owner can always write to it.
+- A backup that fails leaves no partial file. If it fails after the copy has its name, as when the
+  folder's sync fails, the whole copy stays.
+- `restore` refuses an item that has a dossier, unless it's given `--replace`, which also works if
+  there's none. It's a reader of the backup just while it runs, and fails at once if a writer has
+  that open. Whatever is wrong with the backup, the message names it.
