@@ -243,6 +243,15 @@ pub fn Blob.replace_all(edit self, edit pager: Pager, data: [u8]) {
   @write(edit pager, 0, data)
 }
 
+// Copies a blob that's in `source` to the pager's file, a page at a time, and returns the copy.
+pub fn Blob.copy_to(self, source: io.File, edit pager: Pager) -> Blob {
+  Blob {
+    size: @size,
+    first_page: @first().copy_to(source, edit pager, @size).root,
+    overflow_root: @overflow().copy_to(source, edit pager, max(@size - page_size, 0)).root,
+  }
+}
+
 // Releases the pages of a blob that's being dropped. Returns false if a damaged index hid some.
 pub fn Blob.discard(self, edit pager: Pager) -> Bool {
   claim if succeeds { result == page.load never failed }

@@ -79,3 +79,25 @@ test "the index loses its levels as the blob shrinks" {
   blob.shorten(edit pager, page_size)
   expect blob == Blob { size: page_size } and pager.space.used.is_empty()
 }
+
+test "a copy in another file has the same bytes and holes, at every level of index" {
+  var source = empty_pager(), pager = empty_pager("other"), blob = Blob {}
+  offsets = [0, 1 << 13, 1 << 21, 1 << 29, 1 << 37, 1 << 45, 1 << 53, Int.max_value() - 1]
+  written = offsets[each(0, 1)..each(1..=offsets.size)]
+  for n, at in written { blob.write(edit source, at, [u8(n + 1)]) }
+
+  copied = blob.copy_to(source.file, edit pager)
+  expect copied.size == blob.size and copied.page_levels(pager) == blob.page_levels(source)
+  expect pager.space.used.count() == blob.page_levels(source).size
+  for n, at in written { expect copied.read(pager.file, at, 1) == [u8(n + 1)] }
+}
+
+test "a copy leaves out any stray bytes past the end" {
+  var source = empty_pager(), pager = empty_pager("other"), blob = Blob {}
+  blob.write(edit source, 0, "x".repeat(4 * page_size))
+  blob.size = each(0, 1, page_size, page_size + 1, 2 * page_size, 3 * page_size - 1)
+
+  copied = blob.copy_to(source.file, edit pager)
+  expect copied.read_all(pager.file) == "x".repeat(blob.size).bytes
+  expect not copied.has_anything_past_end(pager.file)
+}

@@ -4,9 +4,9 @@ import ./header
 import ./page { page_size }
 import ./pager { Pager }
 
-pub fn empty_pager() -> Pager {
-  header.create_file("store", [])
-  Pager.new(io.open_to_write("store"), BitSet.new())
+pub fn empty_pager(path: Path = "store") -> Pager {
+  header.create_file(path, [])
+  Pager.new(io.open_to_write(path), BitSet.new())
 }
 
 pub type Damage = flipped_byte | zeroed | replaced_by_next | cut_off

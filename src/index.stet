@@ -275,6 +275,26 @@ pub fn Tree.clear_from(self, edit pager: Pager, at: Offset) -> Tree {
   @with_root_page(edit pager, contents)
 }
 
+// Returns a copy of the first `size` bytes of a tree that's in `source`. Holes stay holes.
+pub fn Tree.copy_to(self, source: io.File, edit pager: Pager, size: Offset) -> Tree {
+  if @root is none or size == 0 { return Tree { root: none, levels: @levels } }
+
+  var original = page.load_or_zeros(source, @root)
+  if @levels == 0 {
+    original[min(size, page_size)..].fill(0)
+    return Tree { root: pager.store(original), levels: 0 }
+  }
+
+  child_capacity = capacity(@levels - 1)
+  var contents = List.filled(page_size, u8(0))
+  for slot in 0..min(size.ceil_div(child_capacity), fanout) {
+    child = @child(original, slot).copy_to(source, edit pager, size - slot * child_capacity)
+    set_slot(edit contents, slot, child.root)
+  }
+
+  Tree { root: pager.store(contents), levels: @levels }
+}
+
 // Releases the tree's pages, even damaged ones. Returns false if an index page was damaged, since
 // those below it can't be found, and stay in use.
 pub fn Tree.discard(self, edit pager: Pager) -> Bool {
