@@ -3,13 +3,14 @@ import cli
 import codec
 import error
 import io
+import shlex
 import system
 import ./audit
 import ./blob { levels_for }
 import ./catalog { Item }
 import ./index { Offset }
 import ./page { Damaged }
-import ./store { Store, View }
+import ./store { Reader, Refusal, SourceDamaged, Store, View }
 
 pub type Command =
   | init  // make an empty store
@@ -19,6 +20,7 @@ pub type Command =
   | shorten(item: Item, size: Offset)  // cut a dossier down to SIZE bytes
   | extend(item: Item, size: Offset)  // add zeros to a dossier, up to SIZE bytes
   | delete(item: Item)  // remove a dossier
+  | restore(item: Item, Restoration)  // bring a dossier back from a backup
   | list  // print each dossier's size and item
   | stat(item: Item)  // print a dossier's size and the pages that it takes
   | check  // verify every page of the store
@@ -38,7 +40,14 @@ pub data Encoding {
   hex: Bool,  // print a line of hex digits, and not the bytes themselves
 }
 
-// The store, and the folder that `write --file` reads from.
+pub data Restoration {
+  from: Text,     // the backup, which is in the --files folder
+  replace: Bool,  // first delete the item's dossier, if it has one
+}
+
+pub Restoration is cli.Cli { from as "--from COPY" }
+
+// The store, and the folder that `write --file` and `restore --from` read from.
 pub data Paths { store: Path, files: Path }
 
 // A dossier passes through memory in pieces of this size.
@@ -49,8 +58,8 @@ pub fn perform(edit writer: Store, command: Command, paths: Paths) {
   claim Store.commit never called
 
   // Only a deletion can mend a file that has lost its end, by freeing the pages that were there.
-  if command is not :delete(_) and writer.is_cut_short() {
-    fail Damaged { problem: "the file has been cut short" }
+  if command is not :delete(_) | :restore(_, Restoration { replace: true, .. }) {
+    refuse_if_cut_short(writer)
   }
 
   match command {
@@ -59,6 +68,7 @@ pub fn perform(edit writer: Store, command: Command, paths: Paths) {
     :shorten(item, size) => writer.shorten(item, size)
     :extend(item, size) => writer.extend(item, size)
     :delete(item) => writer.delete(item)
+    :restore(item, restoration) => restore(edit writer, item, restoration, paths)
     :read(item, offset, length, encoding) => {
       print_contents(writer.view(), item, offset, length, encoding)
     }
@@ -66,6 +76,10 @@ pub fn perform(edit writer: Store, command: Command, paths: Paths) {
     :stat(item) => io.write_stdout(statistics(writer.view(), item))
     :init | :check | :session => fail error.other("that command can't run in a session")
   }
+}
+
+fn refuse_if_cut_short(writer: Store) {
+  if writer.is_cut_short() { fail Damaged { problem: "the file has been cut short" } }
 }
 
 pub fn commit(edit writer: Store) {
@@ -84,7 +98,7 @@ fn write(edit writer: Store, item: Item, offset: Offset, source: Source, paths: 
   }
 
   if source.file is [name] {
-    write_file(edit writer, item, offset, source_path(name, paths))
+    write_file(edit writer, item, offset, source_path("--file", name, paths))
   }
 
   if source.hex is [digits] {
@@ -93,13 +107,13 @@ fn write(edit writer: Store, item: Item, offset: Offset, source: Source, paths: 
   }
 }
 
-fn source_path(name: Str, paths: Paths) -> Path {
+fn source_path(option: Literal, name: Str, paths: Paths) -> Path {
   path = paths.files.resolve_inside(name) catch _ {
-    fail error.other("--file takes a relative path inside the --files folder")
+    fail error.other("{option} takes a relative path inside the --files folder")
   }
 
   // The store's free pages would carry deleted contents into a dossier.
-  if io.is_same_file(path, paths.store) { fail error.other("--file is the store itself") }
+  if io.is_same_file(path, paths.store) { fail error.other("{option} is the store itself") }
   path
 }
 
@@ -113,6 +127,36 @@ fn write_file(edit writer: Store, item: Item, offset: Offset, path: Path) {
     input.skip(size)
     at += size
   }
+}
+
+// If this fails, a deletion may be pending, so the writer has to be dropped with no commit.
+fn restore(edit writer: Store, item: Item, restoration: Restoration, paths: Paths) {
+  name = restoration.from
+  path = source_path("--from", name, paths)
+  has_dossier = writer.view().has(item)
+  if has_dossier and not restoration.replace { fail Refusal.exists(item) }
+
+  // If this waited, two stores that were restoring from each other would both wait for ever.
+  backup = Reader.open(path, 0s) catch e {
+    is_busy = e is io.Error { reason: :busy, .. }
+    fail BadBackup {
+      name,
+      problem: if is_busy { "it's busy, as a writer has it open" } else { "{e}" },
+    }
+  }
+
+  original = backup.view().dossier(item) catch e { fail BadBackup { name, problem: "{e}" } }
+  if has_dossier { writer.delete(item) }
+  refuse_if_cut_short(writer)
+  writer.copy_in(item, backup.view().file, original) catch SourceDamaged(found) {
+    fail BadBackup { name, problem: "{found}" }
+  }
+}
+
+data BadBackup { name: Text, problem: Text }
+
+BadBackup is Shown {
+  fn text(self) -> Text { "can't restore from {shlex.quote(@name)}: {@problem}" }
 }
 
 // Prints whatever part of the range lies inside the dossier.

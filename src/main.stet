@@ -40,7 +40,8 @@ claim before io.File.read_exact(_, _, _) { io.File.sync called }
 claim before Catalog.put(_, _, _, dossier) inside Store.create,
   Store.write,
   Store.shorten,
-  Store.extend {
+  Store.extend,
+  Store.copy_in {
     every pages: Pages {
       if pages.agree()
           and every Catalog.find returned found {
@@ -62,7 +63,7 @@ claim before Catalog.remove(_, _, item) inside Store.delete {
 // Keeps a museum's provenance dossiers in one crash-safe file.
 data Options {
   store: cli.File,
-  files: cli.File?,  // the folder that `write --file` reads from, if not the current one
+  files: cli.File?,  // the folder that --file and --from read from, if not the current one
   command: Command,
 }
 
@@ -74,7 +75,7 @@ fn run(request: Command, paths: Paths) {
   match request {
     :init => store.initialize(paths.store)
     :session => session.run(paths)
-    :create(..) | :write(..) | :shorten(..) | :extend(..) | :delete(..) => {
+    :create(..) | :write(..) | :shorten(..) | :extend(..) | :delete(..) | :restore(..) => {
       var writer = Store.open(paths.store)
       command.perform(edit writer, request, paths)
       command.commit(edit writer)

@@ -40,19 +40,29 @@ pub Refusal is Shown {
   }
 }
 
+// The damage is in the store that a dossier was being copied from.
+pub data SourceDamaged { damage: Damaged }
+
+pub SourceDamaged is Shown {
+  fn text(self) -> Text { "{@damage}" }
+}
+
 // Makes an empty store, unless something has that name already.
 pub fn initialize(path: Path) { header.create_file(path, bytes.encode(CommitRecord {})) }
 
 // What can be read: the last commit, with a writer's own changes since.
 pub data View { file: read io.File, catalog: read Catalog, page_map: Blob }
 
-// Reads the last commit, and never writes to the file.
-pub fn inspect<T: Owned, E>(path: Path, look: fn(View) -> T fails E) -> T {
+// Reads the last commit, and never writes to the file. Writers wait until it's dropped.
+pub type Reader { file: io.File, catalog: Catalog, page_map: Blob }
+
+// Fails with `busy` if a writer still has the store after `wait`.
+pub fn Reader.open(path: Path, wait: Duration) -> Reader {
   claim before io.File.sync(_) { io.File.lock returned _ }
   claim before header.last_record(_) { io.File.lock returned _ }
 
   file = io.open(path)
-  file.lock(shared: true)
+  file.lock(wait, shared: true)
 
   // If the last writer was killed, its header may only be in memory. A disk that can't be written
   // or synced at all has nothing waiting there.
@@ -60,8 +70,18 @@ pub fn inspect<T: Owned, E>(path: Path, look: fn(View) -> T fails E) -> T {
 
   record = CommitRecord.decode(header.last_record(file))
   catalog = Catalog.load(file, record.catalog)
-  look(View { file, catalog, page_map: record.page_map })
+  Reader { file, catalog, page_map: record.page_map }
 }
+
+pub fn Reader.view(self) -> View { View { file: @file, catalog: @catalog, page_map: @page_map } }
+
+// Waits for its turn, and is a reader while `look` runs.
+pub fn inspect<T: Owned, E>(path: Path, look: fn(View) -> T fails E) -> T {
+  reader = Reader.open(path, forever)
+  look(reader.view())
+}
+
+pub fn View.has(self, item: Item) -> Bool { @catalog.find(@file, item) is not none }
 
 pub fn View.dossier(self, item: Item) -> Blob {
   @catalog.find(@file, item) else fail Refusal.missing(item)
@@ -247,6 +267,23 @@ pub fn Store.extend(edit self, item: Item, size: Offset) {
   current = @view().dossier(item).size
   if size < current { fail Refusal.would_shrink(item, current) }
   @change(item, (edit dossier, edit pager) => dossier.extend(edit pager, size))
+}
+
+// Gives an item that has no dossier a copy of one that's in another store's file.
+pub fn Store.copy_in(edit self, item: Item, source: io.File, original: Blob) {
+  if @view().has(item) { fail Refusal.exists(item) }
+
+  @is_half_changed = true
+  dossier = original.copy_to(source, edit @pager) catch e {
+    @pager.roll_back()  // Otherwise a dossier that's too large would leave the disk full.
+    match e {
+      Damaged(damage) => fail SourceDamaged { damage }
+      io.Error(failure) => fail failure
+    }
+  }
+
+  @catalog.put(@pager.file, item, dossier)
+  @is_half_changed = false
 }
 
 // This works even if the dossier's pages are damaged.

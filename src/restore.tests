@@ -1,0 +1,199 @@
+// These tests run the real main, and restore dossiers from one store to another.
+import server/scenarios {
+  CommandResult, becomes_true, check_all_or_nothing, check_concurrent, read_file_bytes, run_command,
+  start_command, write_file,
+}
+import ./main
+import ./page { page_size }
+
+// Runs a command that has to succeed, and returns what it prints.
+fn output(arguments: Str, input: Str = "") -> Text {
+  outcome = run_command(arguments, input: input)
+  expect outcome == CommandResult { stdout: outcome.stdout }
+  outcome.stdout
+}
+
+fn refused(message: Str) -> CommandResult {
+  CommandResult { exit_code: 1, stderr: "dossiers: {message}\n" }
+}
+
+fn file_bytes(name: Str) -> List<u8> { read_file_bytes(name) else panic("there's no such file") }
+
+fn damage_page(name: Str, number: Int) {
+  var contents = file_bytes(name)
+  contents[number * page_size + 100] ^= 1
+  write_file(name, contents)
+}
+
+// The urn has pages 2 to 4 and the vase 5 to 7, with each one's index last. Pages 8 and 9 are their
+// buckets of the catalog, 10 is its directory, and 11 is the page map.
+fn make_store(name: Str, owner: Str) {
+  var script = ""
+  for item in ["urn", "vase"] {
+    script.add("create {item}\nwrite {item} 0 --text {owner}\nwrite {item} 8192 --text {item}\n")
+  }
+
+  expect output("{name} init") + output("{name} session", "{script}commit\n") == "committed\n"
+}
+
+// All that can be asked of a dossier.
+fn shown(name: Str, item: Str) -> Text {
+  output("{name} stat {item}") + output("{name} read {item} --hex")
+}
+
+fn with_two_stores(scene: fn()) {
+  scenarios.run(main.main, autostart: false, () => {
+    make_store("monday", "Duke")
+    make_store("museum", "Medici")
+    scene()
+  })
+}
+
+const reads: List<Text> = ["museum list", "museum read vase --hex", "museum read urn --hex"]
+
+test "a restore gives an item the backup's dossier, and changes nothing else" with scenarios {
+  with_two_stores(() => {
+    backup = file_bytes("monday")
+    vase = shown("museum", "vase")
+    is_deleted = each(true, false)
+    if is_deleted { expect output("museum delete urn") == "" }
+
+    flag = if is_deleted { each("", "--replace") } else { "--replace" }
+    expect output("museum restore urn --from monday {flag}") == ""
+    expect shown("museum", "urn") == shown("monday", "urn")
+    expect shown("museum", "vase") == vase and file_bytes("monday") == backup
+    expect output("museum check").starts_with("ok dossiers=2 data_pages=4 index_pages=2 ")
+  })
+}
+
+test "a restore in a session is committed or rolled back, like a write" with scenarios {
+  script = """
+    restore urn --from tuesday --replace
+    read urn 0 6 --hex
+    rollback
+    restore vase --from tuesday --replace
+    write vase 4 --text !
+    commit
+    """
+  with_two_stores(() => {
+    write_file("safe/tuesday", file_bytes("monday"))
+    expect output("museum --files safe session", script) == "44756b650000\ncommitted\n"
+    expect output("museum read urn 0 6") + output("museum read vase 0 6") == "MediciDuke!\0"
+    expect output("museum check").starts_with("ok ")
+  })
+}
+
+test "a restore that's refused says why, and changes nothing" with scenarios {
+  with_two_stores(() => {
+    write_file("notes", "Duke of Alba")
+    expect output("museum create bowl") == ""
+    before = reads.map(command => output(command))
+    for (arguments, message) in [
+      ("urn --from monday", "there's already a dossier for urn"),
+      ("urn --replace --from ./museum", "--from is the store itself"),
+      ("urn --replace --from ../x", "--from takes a relative path inside the --files folder"),
+      ("bowl --replace --from monday", "can't restore from monday: there's no dossier for bowl"),
+      ("urn --replace --from x", `can't restore from x: "./x": no such file or folder`),
+      (
+        "urn --replace --from notes",
+        "can't restore from notes: the store is damaged: it has no header, or isn't a store",
+      ),
+    ] {
+      expect run_command("museum restore {arguments}") == refused(message)
+    }
+
+    expect reads.map(command => output(command)) == before
+  })
+}
+
+test "damage to the backup fails a restore just if it needs that page, and the backup is named"
+    with scenarios {
+  with_two_stores(() => {
+    restored = shown("monday", "urn")
+    kept = shown("museum", "urn")
+    number = each(0..=11)
+    damage_page("monday", number)
+
+    line = "restore urn --from monday --replace"
+    if number is 2..=4 | 8 | 10 {
+      problem = "the store is damaged: page {number} doesn't match its checksum"
+      expect run_command("museum {line}") == refused("can't restore from monday: {problem}")
+      expect run_command("museum session", input: "{line}\ncommit\n").exit_code == 1
+      expect shown("museum", "urn") == kept and file_bytes("museum").size == 12 * page_size
+    } else {
+      expect output("museum {line}") + shown("museum", "urn") == restored
+    }
+
+    expect output("museum check").starts_with("ok dossiers=2 ")
+  })
+}
+
+test "damage to the store's own catalog isn't blamed on the backup" with scenarios {
+  with_two_stores(() => {
+    damage_page("museum", 8)
+    expect run_command("museum restore urn --from monday --replace")
+      == refused("the store is damaged: page 8 doesn't match its checksum")
+  })
+}
+
+test "damaged dossiers are replaced in turn" with scenarios {
+  with_two_stores(() => {
+    for number in [each(2..=4), each(5..=7)] { damage_page("museum", number) }
+    expect output("museum restore urn --from monday --replace") == ""
+    expect run_command("museum check") == refused("the dossier for vase is damaged")
+
+    expect output("museum restore vase --from monday --replace") == ""
+    expect output("museum check").starts_with("ok dossiers=2 ")
+    for item in ["urn", "vase"] { expect shown("museum", item) == shown("monday", item) }
+  })
+}
+
+test "in a file that's cut short, only the dossier that lost its pages can be replaced"
+    with scenarios {
+  with_two_stores(() => {
+    // The bowl's pages leave room for the catalog and the page map below the urn's.
+    expect output("museum create bowl") == ""
+    for (item, size) in [("bowl", 40_000), ("urn", 100_000)] {
+      expect output("museum write {item} 0 --text {"x".repeat(size)}") == ""
+    }
+
+    expect output("museum delete bowl") + output("museum extend urn 100001") == ""
+    write_file("museum", file_bytes("museum")[..35 * page_size])
+    expect run_command("museum restore vase --from monday --replace")
+      == refused("the store is damaged: the file has been cut short")
+    expect run_command("museum check") == refused("the dossier for urn is damaged")
+
+    expect output("museum restore urn --from monday --replace") == ""
+    expect output("museum check").starts_with("ok dossiers=2 ")
+    expect shown("museum", "urn") == shown("monday", "urn")
+    expect output("museum read vase 0 6") == "Medici"
+  })
+}
+
+test "a restore never waits for the backup's writer, and holds the backup only while it runs"
+    with scenarios {
+  with_two_stores(() => {
+    session = start_command("monday session")
+    session.type_text("restore vase --from museum --replace\nread vase 0 6\n")
+    expect becomes_true(1s, () => session.stdout() == "Medici")
+
+    expect run_command("museum restore urn --from monday --replace")
+      == refused("can't restore from monday: it's busy, as a writer has it open")
+    expect output("museum read urn 0 6") == "Medici"
+    session.signal(:kill)
+  })
+}
+
+test "whatever fails, a restore happens completely or not at all" with scenarios {
+  with_two_stores(() => {
+    check_all_or_nothing("museum restore urn --from monday --replace", reads: reads)
+    expect output("museum check").starts_with("ok dossiers=2 ")
+  })
+}
+
+test "a restore and a change to either store act as if one ran after the other" with scenarios {
+  other = "{each("monday", "museum")} write urn 4090 --text corrected"
+  with_two_stores(() => {
+    check_concurrent("museum restore urn --from monday --replace", other, reads, busy: ["busy"])
+  })
+}
