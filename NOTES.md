@@ -75,8 +75,8 @@ None.
   still exits with 1.
 - Only whoever made a backup can read it, unless the store's mode lets everyone read. Then it has
   the store's mode, less the umask. Its owner can always write to it.
-- A backup that fails leaves no partial file. If it fails after the copy has its name, as when the
-  folder's sync fails, the whole copy stays.
+- A backup that fails leaves no partial file, unless the disk refuses to remove it, and then it says
+  so. If it fails after the copy has its name, as when the folder's sync fails, the whole copy stays.
 - `restore` refuses an item that has a dossier, unless it's given `--replace`, which also works if
   there's none. It's a reader of the backup just while it runs, and fails at once if a writer has
   that open. Whatever is wrong with the backup, the message names it.

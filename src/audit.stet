@@ -80,7 +80,7 @@ fn check_end(file: io.File, blob: Blob, name: Str) {
   }
 }
 
-fn find_damage(file: io.File, blob: Blob) -> Damaged? {
+pub fn find_damage(file: io.File, blob: Blob) -> Damaged? {
   blob.each_page(file, (link, _) => _ = page.load(file, link)) catch Damaged(found) { return found }
   none
 }

@@ -6,13 +6,15 @@ import io
 import shlex
 import system
 import ./audit
+import ./backup
 import ./blob { levels_for }
 import ./catalog { Item }
 import ./index { Offset }
 import ./page { Damaged }
 import ./store { Reader, Refusal, SourceDamaged, Store, View }
 
-pub type Command =
+// A Place is a path that may be anywhere. Only the command line can name one, and not a session.
+pub type Command<Place> =
   | init  // make an empty store
   | create(item: Item)  // start an empty dossier
   | write(item: Item, offset: Offset, Source)  // write at any position
@@ -24,9 +26,10 @@ pub type Command =
   | list  // print each dossier's size and item
   | stat(item: Item)  // print a dossier's size and the pages that it takes
   | check  // verify every page of the store
+  | backup(Destination<Place>)  // copy the last commit's dossiers to a new store
   | session  // run commands from standard input, with `commit` and `rollback`
 
-pub Command is cli.Cli
+pub Command<Place: cli.Cli> is cli.Cli
 
 pub data Source {
   text: List<cli.AnyText>,  // write this text
@@ -39,6 +42,13 @@ pub data Source {
 pub data Encoding {
   hex: Bool,  // print a line of hex digits, and not the bytes themselves
 }
+
+pub data Destination<Place> {
+  to: Place,           // where to make the copy
+  skip_damaged: Bool,  // leave out the dossiers that are damaged
+}
+
+pub Destination<Place: cli.Cli> is cli.Cli { to as "--to COPY" }
 
 pub data Restoration {
   from: Text,     // the backup, which is in the --files folder
@@ -54,7 +64,7 @@ pub data Paths { store: Path, files: Path }
 const chunk_size = 1 << 20
 
 // Runs a command on an open store, and doesn't commit.
-pub fn perform(edit writer: Store, command: Command, paths: Paths) {
+pub fn perform<Place>(edit writer: Store, command: Command<Place>, paths: Paths) {
   claim Store.commit never called
 
   // Only a deletion can mend a file that has lost its end, by freeing the pages that were there.
@@ -74,7 +84,8 @@ pub fn perform(edit writer: Store, command: Command, paths: Paths) {
     }
     :list => io.write_stdout(listing(writer.view()))
     :stat(item) => io.write_stdout(statistics(writer.view(), item))
-    :init | :check | :session => fail error.other("that command can't run in a session")
+    :init | :check | :backup(_) | :session =>
+      fail error.other("that command can't run in a session")
   }
 }
 
@@ -194,6 +205,10 @@ pub fn statistics(view: View, item: Item) -> Text {
 pub fn describe_report(report: audit.Report) -> Text {
   "ok dossiers={report.dossiers} {describe_pages(report.pages)} "
     + "bookkeeping_pages={report.bookkeeping_pages} free_pages={report.free_pages}\n"
+}
+
+pub fn describe_backup(report: backup.Report) -> Text {
+  "copied dossiers={report.dossiers} {describe_pages(report.pages)}\n"
 }
 
 fn describe_pages(pages: audit.PageCounts) -> Text {

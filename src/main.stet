@@ -2,9 +2,11 @@ import cli
 import io
 import system
 import ./audit
+import ./backup
 import ./blob { Blob }
 import ./catalog { Catalog }
 import ./command { Command, Paths }
+import ./draft
 import ./header
 import ./page_contents { Pages }
 import ./pager { Pager }
@@ -18,6 +20,7 @@ claim never uses files except [
   io.File.lock,
   io.File.sync,
   io.sync_parent,
+  draft.save_new,
   header.create_file,
   header.publish,
   header.recover,
@@ -30,7 +33,7 @@ claim never uses files except [
 claim never uses header.publish except [Pager.commit]
 claim never uses Pager.commit except [Store.commit]
 claim never uses header.recover except [Store.open]
-claim never uses Pager.new except [Store.open]
+claim never uses Pager.new except [Store.open, Store.in_empty_file]
 
 // No command reads the store before it has asked for a sync. A killed writer's header may be only
 // in memory, and a power cut would take back the commit that was shown or built on.
@@ -64,14 +67,15 @@ claim before Catalog.remove(_, _, item) inside Store.delete {
 data Options {
   store: cli.File,
   files: cli.File?,  // the folder that --file and --from read from, if not the current one
-  command: Command,
+  command: Command<cli.File>,
 }
 
 Options is cli.Cli {
   store as "STORE", files as "--files FOLDER", command as "COMMAND"
 }
 
-fn run(request: Command, paths: Paths) {
+// Returns the exit code.
+fn run(request: Command<cli.File>, paths: Paths) -> u8 {
   match request {
     :init => store.initialize(paths.store)
     :session => session.run(paths)
@@ -92,7 +96,19 @@ fn run(request: Command, paths: Paths) {
     :stat(item) =>
       io.write_stdout(store.inspect(paths.store, view => command.statistics(view, item)))
     :check => io.write_stdout(command.describe_report(audit.check_store(paths.store)))
+    :backup(destination) => {
+      report = backup.make(paths.store, destination.to.path(), destination.skip_damaged)
+      name_damaged(report.left_out)
+      io.write_stdout(command.describe_backup(report))
+      if not report.left_out.items.is_empty() { return 1 }
+    }
   }
+
+  0
+}
+
+fn name_damaged(found: audit.DamagedDossiers) {
+  for line in found.lines() { io.print_error("dossiers: {line}") }  // A log cuts long names.
 }
 
 // cli says of any list that it can be repeated, but a write's sources can't be.
@@ -111,12 +127,10 @@ fn main() -> u8 {
   run(options.command, paths) catch e {
     match e {
       audit.DamagedDossiers(found) => {
-        for line in found.lines() { io.print_error("dossiers: {line}") }  // A log cuts long names.
+        name_damaged(found)
         return 1
       }
       else => return io.report(1, "dossiers: {system.unquoted_line("{e}")}")
     }
   }
-
-  0
 }

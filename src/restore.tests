@@ -1,45 +1,10 @@
 // These tests run the real main, and restore dossiers from one store to another.
 import server/scenarios {
-  CommandResult, becomes_true, check_all_or_nothing, check_concurrent, read_file_bytes, run_command,
-  start_command, write_file,
+  becomes_true, check_all_or_nothing, check_concurrent, run_command, start_command, write_file,
 }
 import ./main
 import ./page { page_size }
-
-// Runs a command that has to succeed, and returns what it prints.
-fn output(arguments: Str, input: Str = "") -> Text {
-  outcome = run_command(arguments, input: input)
-  expect outcome == CommandResult { stdout: outcome.stdout }
-  outcome.stdout
-}
-
-fn refused(message: Str) -> CommandResult {
-  CommandResult { exit_code: 1, stderr: "dossiers: {message}\n" }
-}
-
-fn file_bytes(name: Str) -> List<u8> { read_file_bytes(name) else panic("there's no such file") }
-
-fn damage_page(name: Str, number: Int) {
-  var contents = file_bytes(name)
-  contents[number * page_size + 100] ^= 1
-  write_file(name, contents)
-}
-
-// The urn has pages 2 to 4 and the vase 5 to 7, with each one's index last. Pages 8 and 9 are their
-// buckets of the catalog, 10 is its directory, and 11 is the page map.
-fn make_store(name: Str, owner: Str) {
-  var script = ""
-  for item in ["urn", "vase"] {
-    script.add("create {item}\nwrite {item} 0 --text {owner}\nwrite {item} 8192 --text {item}\n")
-  }
-
-  expect output("{name} init") + output("{name} session", "{script}commit\n") == "committed\n"
-}
-
-// All that can be asked of a dossier.
-fn shown(name: Str, item: Str) -> Text {
-  output("{name} stat {item}") + output("{name} read {item} --hex")
-}
+import ./stores { damage_page, file_bytes, make_store, output, refused, shown }
 
 fn with_two_stores(scene: fn()) {
   scenarios.run(main.main, autostart: false, () => {

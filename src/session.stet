@@ -44,7 +44,7 @@ pub fn run(paths: Paths) {
   }
 }
 
-type Line = blank | commit | rollback | perform(Command)
+type Line = blank | commit | rollback | perform(Command<Text>)
 
 fn parse(line: [u8]) -> Line {
   words = split_words(line) else fail error.other("a quote or an escape isn't valid")
@@ -52,7 +52,7 @@ fn parse(line: [u8]) -> Line {
     [] => :blank
     ["commit"] => :commit
     ["rollback"] => :rollback
-    else => :perform(cli.parse<Command>("dossiers", words.map(word => word[..])))
+    else => :perform(cli.parse<Command<Text>>("dossiers", words.map(word => word[..])))
   }
 }
 

@@ -185,6 +185,15 @@ pub fn Store.open(path: Path) -> Store {
   Store { pager, catalog, page_map, was_cut_short }
 }
 
+// Starts a store in a file that nobody else has. It has no header until its first commit.
+pub fn Store.in_empty_file(take file: io.File) -> Store {
+  if file.size() != 0 { panic("a new store's file is empty") }
+
+  catalog = Catalog.load(file, Blob {})
+  page_map = PageMap.load(file, Blob {})
+  Store { pager: Pager.new(file, BitSet.new()), catalog, page_map, was_cut_short: false }
+}
+
 pub fn Store.view(self) -> View {
   require not @is_half_changed
 

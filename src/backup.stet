@@ -1,0 +1,46 @@
+// Backs up a store by entering its dossiers in a new one. Nothing else is carried over, so the copy
+// has no free pages, and no trace of what was deleted.
+import file_details
+import io
+import ./audit { DamagedDossiers, PageCounts }
+import ./blob { Blob }
+import ./draft
+import ./store { Reader, Store }
+
+pub data Report { dossiers: Int, pages: PageCounts, left_out: DamagedDossiers }
+
+pub fn make(from: Path, to: Path, skip_damaged: Bool) -> Report {
+  reader = Reader.open(from, forever)
+  view = reader.view()
+  if io.exists(to) { fail io.error(to, :exists) }  // This is only to fail before the long part.
+
+  // Damage is found first, so that no page of a dossier that's left out ever reaches the copy.
+  var sound = List<(Text, Blob)>(), left_out = DamagedDossiers { items: [], page_map: none }
+  for (item, dossier) in view.catalog.entries(view.file) {
+    if audit.find_damage(view.file, dossier) is none {
+      sound.push((item, dossier))
+    } else {
+      left_out.items.push(item)
+    }
+  }
+
+  if not skip_damaged and not left_out.items.is_empty() { fail left_out }
+
+  mode = mode_of_copy(file_details.metadata_of(view.file).mode)
+  pages = draft.save_new(to, mode, (take file) => fill(file, view.file, sound))
+  Report { dossiers: sound.size, pages, left_out }
+}
+
+fn fill(take file: io.File, source: io.File, entries: [(Text, Blob)]) -> PageCounts {
+  var writer = Store.in_empty_file(file)
+  for (item, dossier) in entries { writer.copy_in(item, source, dossier) }
+  writer.commit()
+
+  view = writer.view()
+  audit.count_pages(view.file, entries.map(entry => view.dossier(entry.0)))
+}
+
+// The copy may not get the store's group, so it's private unless everyone can read the store.
+fn mode_of_copy(store_mode: Int) -> Int {
+  if (store_mode & 0o044) == 0o044 { 0o600 | (store_mode & 0o066) } else { 0o600 }
+}
