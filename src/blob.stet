@@ -245,6 +245,23 @@ pub fn Blob.replace_all(edit self, edit pager: Pager, data: [u8]) {
 
 // Copies a blob that's in `source` to the pager's file, a page at a time, and returns the copy.
 pub fn Blob.copy_to(self, source: io.File, edit pager: Pager) -> Blob {
+  claim if succeeds { result.size == @size }
+  claim every pages: Pages {
+    if succeeds and pages.agree() {
+      every n: Int {
+        result.byte_at(pages, n) == if n < @size { @byte_at(pages, n) } else { 0 }
+      }
+    }
+  }
+
+  claim every pages: Pages {
+    if succeeds and pages.agree() { result.is_zero_past_end(pages) }
+  }
+
+  claim every pages: Pages {
+    if succeeds and pages.agree() { result.accounts_for(Blob {}, pager, old pager, pages) }
+  }
+
   Blob {
     size: @size,
     first_page: @first().copy_to(source, edit pager, @size).root,

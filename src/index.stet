@@ -277,6 +277,22 @@ pub fn Tree.clear_from(self, edit pager: Pager, at: Offset) -> Tree {
 
 // Returns a copy of the first `size` bytes of a tree that's in `source`. Holes stay holes.
 pub fn Tree.copy_to(self, source: io.File, edit pager: Pager, size: Offset) -> Tree {
+  claim if succeeds { result.levels == @levels }
+  claim every pages: Pages {
+    if succeeds and pages.agree() {
+      every n: Int {
+        result.byte_at(pages, n) == if n < size { @byte_at(pages, n) } else { 0 }
+      }
+    }
+  }
+
+  // It takes just the copy's pages, and frees none.
+  claim every pages: Pages {
+    if succeeds and pages.agree() {
+      every n: Int { result.spare(pager, pages, n) == (old pager).uses(n) }
+    }
+  }
+
   if @root is none or size == 0 { return Tree { root: none, levels: @levels } }
 
   var original = page.load_or_zeros(source, @root)
@@ -288,6 +304,31 @@ pub fn Tree.copy_to(self, source: io.File, edit pager: Pager, size: Offset) -> T
   child_capacity = capacity(@levels - 1)
   var contents = List.filled(page_size, u8(0))
   for slot in 0..min(size.ceil_div(child_capacity), fanout) {
+    invariant contents.size == page_size
+    invariant every s in slot..fanout { link_in(contents, s) is none }
+    invariant every pages: Pages {
+      if pages.agree() {
+        pages.at(@root) == original and every s in 0..slot {
+          every n: Int {
+            subtree(contents, @levels - 1, s).byte_at(pages, n)
+              == if n < size - s * child_capacity {
+                subtree(original, @levels - 1, s).byte_at(pages, n)
+              } else {
+                0
+              }
+          }
+        }
+      }
+    }
+
+    invariant every pages: Pages {
+      if pages.agree() {
+        every n: Int {
+          pager.uses(n) - links_below(contents, @levels, pages, n) == (old pager).uses(n)
+        }
+      }
+    }
+
     child = @child(original, slot).copy_to(source, edit pager, size - slot * child_capacity)
     set_slot(edit contents, slot, child.root)
   }

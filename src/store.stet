@@ -280,6 +280,26 @@ pub fn Store.extend(edit self, item: Item, size: Offset) {
 
 // Gives an item that has no dossier a copy of one that's in another store's file.
 pub fn Store.copy_in(edit self, item: Item, source: io.File, original: Blob) {
+  claim before Catalog.put(_, _, name, _) {
+    name == item and last Catalog.find(_, _, sought) returned none and sought == item
+  }
+
+  claim if succeeds {
+    last Catalog.put(_, _, _, dossier) returned _
+      and dossier.size == original.size
+      and every pages: Pages {
+        if pages.agree() {
+          dossier.accounts_for(Blob {}, @pager, old @pager, pages) and every n: Int {
+            dossier.byte_at(pages, n)
+              == if n < original.size { original.byte_at(pages, n) } else { 0 }
+          }
+        }
+      }
+  }
+
+  // One that fails partway can't be committed.
+  claim if Blob.copy_to called { @is_half_changed == fails }
+
   if @view().has(item) { fail Refusal.exists(item) }
 
   @is_half_changed = true
