@@ -36,6 +36,13 @@ expect_equal "$(cat acknowledged)" committed
 expect_equal "$(dossiers read item12345)" owner12345
 expect_equal "$(dossiers check | cut -d ' ' -f 1-2)" "ok dossiers=20002"
 
+counts=$(dossiers check | cut -d ' ' -f 2-4)
+chmod 600 museum
+mkdir safe
+expect_equal "$(dossiers backup --to safe/monday)" "copied $counts"
+expect_equal "$("$PROGRAM" safe/monday check | cut -d ' ' -f 1-4,6)" "ok $counts free_pages=0"
+expect_equal "$(ls -A safe) $(ls -l safe/monday | cut -c 1-10)" "monday -rw-------"
+
 # These 4 MB are some of the urn's data and index pages.
 dd if=/dev/zero of=museum bs=4096 seek=10000 count=1000 conv=notrunc 2> /dev/null
 expect_equal "$(dossiers check 2>&1)" "dossiers: the dossier for urn is damaged"
@@ -43,3 +50,7 @@ dossiers delete urn
 expect_equal "$(dossiers check | cut -d ' ' -f 1-4)" \
   "ok dossiers=20001 data_pages=20001 index_pages=0"
 expect_equal "$(dossiers read item12345)" owner12345
+
+dossiers --files safe restore urn --from monday
+dossiers read urn 1000000000001 | cmp - scan
+expect_equal "$(dossiers check | cut -d ' ' -f 1-4)" "ok $counts"
