@@ -1,7 +1,8 @@
 # Notes
 
 ## Open questions
-None.
+- What should `rename ITEM ITEM --replace` do? Read literally, it would first delete the very dossier
+  that it's to rename. For now it's refused, and changes nothing. It could succeed and do nothing.
 
 ## Rules that must always hold
 1. Once I'm told that a commit is done, it's all there, whenever the program is killed or the power
@@ -23,6 +24,9 @@ None.
     `copied`.
 12. A restore gives me exactly the backup's dossier or changes nothing, and it never changes another
     dossier.
+13. A renamed dossier reads back exactly as it did before.
+14. After a kill or a power cut, a rename is all done or not done. One that's refused changes nothing.
+15. Starting a backup's file never writes over or cuts an existing store.
 
 ## Other rules
 - Only `init` and `backup` make a store, and they never replace a file, or even a broken link.
@@ -64,8 +68,8 @@ None.
   order of `list`, prints nothing on standard output, and exits with 1. A damaged page map adds a
   last line. If the catalog is damaged, it reports only that.
 - While pages in use are cut off the end of the file, a writer refuses every command but `delete`,
-  a `restore --replace` whose deletion frees the last of them, and a session's `commit` and
-  `rollback`.
+  a `restore --replace` or `rename --replace` whose deletion frees the last of them, and a session's
+  `commit` and `rollback`.
 - Damage to the catalog or the page map isn't repaired. A damaged catalog fails a backup, even with
   `--skip-damaged`. A damaged page map doesn't matter to a backup, or in the store that's restored
   from.
@@ -80,3 +84,6 @@ None.
 - `restore` refuses an item that has a dossier, unless it's given `--replace`, which also works if
   there's none. It's a reader of the backup just while it runs, and fails at once if a writer has
   that open. Whatever is wrong with the backup, the message names it.
+- `rename` refuses to give a dossier the name that it has, with or without `--replace`.
+- `rename` reads none of the dossier's pages, so a damaged one can be renamed, and stays damaged. Only
+  replacing a dossier whose index is damaged reads the other indexes, as `delete` does.
