@@ -22,6 +22,7 @@ pub type Command<Place> =
   | shorten(item: Item, size: Offset)  // cut a dossier down to SIZE bytes
   | extend(item: Item, size: Offset)  // add zeros to a dossier, up to SIZE bytes
   | delete(item: Item)  // remove a dossier
+  | rename(item: Item, new: Item, Renaming)  // file a dossier under the name NEW
   | restore(item: Item, Restoration)  // bring a dossier back from a backup
   | list  // print each dossier's size and item
   | stat(item: Item)  // print a dossier's size and the pages that it takes
@@ -41,6 +42,10 @@ pub data Source {
 
 pub data Encoding {
   hex: Bool,  // print a line of hex digits, and not the bytes themselves
+}
+
+pub data Renaming {
+  replace: Bool,  // first delete NEW's dossier, if it has one
 }
 
 pub data Destination<Place> {
@@ -63,14 +68,13 @@ pub data Paths { store: Path, files: Path }
 // A dossier passes through memory in pieces of this size.
 const chunk_size = 1 << 20
 
-// Runs a command on an open store, and doesn't commit.
+// Runs a command on an open store, and doesn't commit. If it fails, some of it may be pending, so
+// the writer has to be dropped.
 pub fn perform<Place>(edit writer: Store, command: Command<Place>, paths: Paths) {
   claim Store.commit never called
 
   // Only a deletion can mend a file that has lost its end, by freeing the pages that were there.
-  if command is not :delete(_) | :restore(_, Restoration { replace: true, .. }) {
-    refuse_if_cut_short(writer)
-  }
+  if not may_delete(command) { refuse_if_cut_short(writer) }
 
   match command {
     :create(item) => writer.create(item)
@@ -78,6 +82,10 @@ pub fn perform<Place>(edit writer: Store, command: Command<Place>, paths: Paths)
     :shorten(item, size) => writer.shorten(item, size)
     :extend(item, size) => writer.extend(item, size)
     :delete(item) => writer.delete(item)
+    :rename(item, new, renaming) => {
+      writer.rename(item, new, renaming.replace)
+      refuse_if_cut_short(writer)
+    }
     :restore(item, restoration) => restore(edit writer, item, restoration, paths)
     :read(item, offset, length, encoding) => {
       print_contents(writer.view(), item, offset, length, encoding)
@@ -86,6 +94,15 @@ pub fn perform<Place>(edit writer: Store, command: Command<Place>, paths: Paths)
     :stat(item) => io.write_stdout(statistics(writer.view(), item))
     :init | :check | :backup(_) | :session =>
       fail error.other("that command can't run in a session")
+  }
+}
+
+fn may_delete<Place>(command: Command<Place>) -> Bool {
+  match command {
+    :delete(_) => true
+    :rename(_, _, renaming) => renaming.replace
+    :restore(_, restoration) => restoration.replace
+    else => false
   }
 }
 

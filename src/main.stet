@@ -79,7 +79,13 @@ fn run(request: Command<cli.File>, paths: Paths) -> u8 {
   match request {
     :init => store.initialize(paths.store)
     :session => session.run(paths)
-    :create(..) | :write(..) | :shorten(..) | :extend(..) | :delete(..) | :restore(..) => {
+    :create(..)
+        | :write(..)
+        | :shorten(..)
+        | :extend(..)
+        | :delete(..)
+        | :rename(..)
+        | :restore(..) => {
       var writer = Store.open(paths.store)
       command.perform(edit writer, request, paths)
       command.commit(edit writer)

@@ -24,6 +24,7 @@ fn CommitRecord.decode(saved: [u8]) -> CommitRecord {
 pub type Refusal =
   | missing(item: Text)
   | exists(item: Text)
+  | replaces_itself(item: Text)
   | would_grow(item: Text, size: Int)
   | would_shrink(item: Text, size: Int)
   | too_long
@@ -33,6 +34,7 @@ pub Refusal is Shown {
     match self {
       :missing(item) => "there's no dossier for {shlex.quote(item)}"
       :exists(item) => "there's already a dossier for {shlex.quote(item)}"
+      :replaces_itself(item) => "the dossier for {shlex.quote(item)} can't replace itself"
       :would_grow(item, size) => "that wouldn't shorten {shlex.quote(item)}, whose size is {size}"
       :would_shrink(item, size) => "that wouldn't extend {shlex.quote(item)}, whose size is {size}"
       :too_long => "a dossier can't be longer than {Int.max_value()} bytes"
@@ -366,6 +368,23 @@ fn Store.release_unreached(edit self) {
   view = View { file: @pager.file, catalog: @catalog, page_map: @page_map.blob }
   reached = view.reached_pages() catch Damaged(_) { return }
   @pager.release_all_but(reached)
+}
+
+// Files a dossier under another name, and leaves its pages where they are.
+pub fn Store.rename(edit self, item: Item, new: Item, replace: Bool) {
+  dossier = @view().dossier(item)
+  if @view().has(new) {
+    if not replace { fail Refusal.exists(new) }
+    if new == item { fail Refusal.replaces_itself(item) }
+
+    // This may free every page that no listed dossier reaches, so `item` has to be listed still.
+    @delete(new)
+  }
+
+  @is_half_changed = true
+  @catalog.put(@pager.file, new, dossier)
+  @catalog.remove(@pager.file, item)
+  @is_half_changed = false
 }
 
 // If this fails, the store has either all of the changes or none of them.
