@@ -1,7 +1,8 @@
 // These tests run the real main, and rename dossiers.
-import server/scenarios { run_command }
+import server/scenarios { check_all_or_nothing, check_concurrent, run_command, write_file }
 import ./main
-import ./stores { make_store, output, refused, shown }
+import ./page { page_size }
+import ./stores { damage_page, file_bytes, make_store, output, refused, shown }
 
 fn with_museum(scene: fn()) {
   scenarios.run(main.main, autostart: false, () => {
@@ -117,4 +118,94 @@ test "an earlier backup keeps the old name" with scenarios {
     expect shown("museum", "urn") == shown("museum", "bowl")
     expect output("museum check").starts_with("ok dossiers=3 ")
   })
+}
+
+test "a rename neither needs nor moves the dossier's pages, so a damaged one stays damaged"
+    with scenarios {
+  with_museum(() => {
+    urn = shown("museum", "urn")
+    for number in 2..=4 { damage_page("museum", number) }
+    expect output("museum rename urn bowl") == ""
+    expect run_command("museum check") == refused("the dossier for bowl is damaged")
+
+    for number in 2..=4 { damage_page("museum", number) }  // This flips the bits back.
+    expect shown("museum", "bowl") == urn
+  })
+}
+
+test "a dossier that's replaced gives up its pages, even if it's damaged" with scenarios {
+  with_museum(() => {
+    urn = shown("museum", "urn")
+    if each(false, true) { damage_page("museum", each(5..=7)) }
+    expect output("museum rename urn vase --replace") + output("museum list") == "8195 vase\n"
+    expect shown("museum", "vase") == urn
+    expect output("museum check").starts_with("ok dossiers=1 data_pages=2 index_pages=1 ")
+  })
+}
+
+test "a dossier with a damaged index keeps its pages when it replaces another such" with scenarios {
+  with_museum(() => {
+    urn = shown("museum", "urn")
+    for number in [4, 7] { damage_page("museum", number) }
+    expect output("museum rename urn vase --replace") == ""
+
+    // The bowl takes every page that's free.
+    expect output("museum create bowl") == ""
+    expect output("museum write bowl 0 --text {"x".repeat(100_000)}") == ""
+    damage_page("museum", 4)  // This flips the bit back.
+    expect shown("museum", "vase") == urn
+  })
+}
+
+test "damage to either name's part of the catalog fails a rename, and spares the other dossier"
+    with scenarios {
+  (number, other) = each((8, "vase"), (9, "urn"))
+  with_museum(() => {
+    kept = shown("museum", other)
+    damage_page("museum", number)
+    expect run_command("museum rename urn vase --replace")
+      == refused("the store is damaged: page {number} doesn't match its checksum")
+    expect shown("museum", other) == kept
+  })
+}
+
+test "in a file that's cut short, a rename has to replace the dossier that lost its pages"
+    with scenarios {
+  with_museum(() => {
+    // The bowl's pages leave room for the catalog and the page map below the urn's.
+    expect output("museum create bowl") == ""
+    for (item, size) in [("bowl", 40_000), ("urn", 100_000)] {
+      expect output("museum write {item} 0 --text {"x".repeat(size)}") == ""
+    }
+
+    expect output("museum shorten bowl 0") + output("museum extend bowl 1") == ""
+    expect output("museum extend urn 100001") == ""
+    vase = shown("museum", "vase")
+    write_file("museum", file_bytes("museum")[..35 * page_size])
+    for arguments in [
+      "vase clock",
+      "vase clock --replace",
+      "vase bowl --replace",
+      "urn vase --replace",
+    ] {
+      expect run_command("museum rename {arguments}")
+        == refused("the store is damaged: the file has been cut short")
+    }
+
+    expect output("museum list") == "1 bowl\n100001 urn\n8196 vase\n"
+    expect output("museum rename vase urn --replace") + shown("museum", "urn") == vase
+    expect output("museum check").starts_with("ok dossiers=2 ")
+  })
+}
+
+test "whatever fails, a rename happens completely or not at all" with scenarios {
+  with_museum(() => {
+    check_all_or_nothing("museum rename urn {each("bowl", "vase --replace")}", reads: reads)
+    expect output("museum check").starts_with("ok ")
+  })
+}
+
+test "a rename and another command act as if one ran after the other" with scenarios {
+  other = each("rename vase bowl", "rename urn vase --replace", "write urn 4090 --text corrected")
+  with_museum(() => check_concurrent("museum rename urn bowl", "museum {other}", reads))
 }

@@ -44,6 +44,8 @@ test "a refusal changes nothing, and the writer can go on" {
   expect store.create("vase") fails Refusal.exists("vase")
   expect store.write("urn", 0, "") fails Refusal.missing("urn")
   expect store.delete("urn") fails Refusal.missing("urn")
+  expect store.rename("urn", "vase", replace: true) fails Refusal.missing("urn")
+  expect store.rename("vase", "vase", replace: true) fails Refusal.replaces_itself("vase")
   expect store.shorten("vase", 5) fails Refusal.would_grow("vase", 4)
   expect store.extend("vase", 3) fails Refusal.would_shrink("vase", 4)
   expect store.write("vase", Int.max_value(), "x") fails Refusal.too_long

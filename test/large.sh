@@ -54,3 +54,12 @@ expect_equal "$(dossiers read item12345)" owner12345
 dossiers --files safe restore urn --from monday
 dossiers read urn 1000000000001 | cmp - scan
 expect_equal "$(dossiers check | cut -d ' ' -f 1-4)" "ok $counts"
+
+# The backup has no free pages, so any that a rename copied would make it grow.
+mv safe/monday museum
+file_size=$(wc -c < museum)
+dossiers rename urn 2027.1
+dossiers rename 2027.1 item12345 --replace
+[ "$(wc -c < museum)" -le $((file_size + 32 * 4096)) ] || { echo "pages were copied"; exit 1; }
+dossiers read item12345 1000000000001 | cmp - scan
+expect_equal "$(dossiers check | cut -d ' ' -f 1-2)" "ok dossiers=20001"
