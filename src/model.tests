@@ -1,8 +1,11 @@
-// Compares the engine with a plain model that has no pages, over histories that include crashes.
+// Compares the engine with a plain model that has no pages, over histories that include crashes,
+// backups and restores.
 import io
 import random
 import system { FakeDisk }
 import ./audit
+import ./backup
+import ./command { Command, Paths, Restoration }
 import ./store { Refusal, Store, View }
 
 with Fs, Disk, FileInfo, FileControl = FakeDisk.new()
@@ -140,12 +143,19 @@ type Step =
   | write(Name, Position, Length, Filling)
   | resize(Name, Position)
   | delete(Name)
+  | rename(Name, new: Name, replace: Bool)
+  | back_up
+  | restore(Name, which: u8, replace: Bool)
   | commit
   | roll_back
   | kill
   | lose_power_in_commit(after_changes: Countdown, seed: u8)
 
-type Model { committed: Map<Text, Dossier> = Map(), pending: Map<Text, Dossier> = Map() }
+type Model {
+  committed: Map<Text, Dossier> = Map(),
+  pending: Map<Text, Dossier> = Map(),
+  backups: Map<Text, Map<Text, Dossier>> = Map(),  // by the file's name
+}
 
 fn create_if_missing(edit writer: Store, edit model: Model, name: Str) {
   if model.pending.has(name) { return }
@@ -182,6 +192,16 @@ fn take_step(take writer: Store, edit model: Model, step: Step, serial: Int) -> 
       if model.pending.swap_remove(item.name) is not none { writer.delete(item.name) }
       expect writer.delete(item.name) fails Refusal.missing(_)
     }
+    :rename(item, new, replace) => rename(edit writer, edit model, item.name, new.name, replace)
+    :back_up => {
+      _ = take writer  // A backup would wait for it.
+      back_up(edit model, "backup{serial}")
+      return reopen(edit model)
+    }
+    :restore(item, which, replace) => if not model.backups.is_empty() {
+      from = model.backups.keys()[which % model.backups.size]
+      restore(edit writer, edit model, item.name, Restoration { from, replace })
+    }
     :commit => {
       writer.commit()
       model.committed = model.pending
@@ -205,6 +225,40 @@ fn take_step(take writer: Store, edit model: Model, step: Step, serial: Int) -> 
   }
 
   writer
+}
+
+fn rename(edit writer: Store, edit model: Model, item: Str, new: Str, replace: Bool) {
+  if not model.pending.has(item) {
+    expect writer.rename(item, new, replace) fails Refusal.missing(item)
+  } else if model.pending.has(new) and not replace {
+    expect writer.rename(item, new, replace) fails Refusal.exists(new)
+  } else if new == item {
+    expect writer.rename(item, new, replace) fails Refusal.replaces_itself(item)
+  } else {
+    writer.rename(item, new, replace)
+    model.pending[new] = model.pending[item]
+    _ = model.pending.swap_remove(item)
+  }
+}
+
+fn back_up(edit model: Model, name: Str) {
+  expect backup.make("store", "./{name}", skip_damaged: false).dossiers == model.committed.size
+  model.backups[name] = model.committed
+}
+
+fn restore(edit writer: Store, edit model: Model, item: Str, restoration: Restoration) {
+  request: Command<Text> = :restore(item, restoration)
+  paths = Paths { store: "store", files: "." }
+  if model.pending.has(item) and not restoration.replace {
+    expect command.perform(edit writer, request, paths) fails Refusal.exists(item)
+  } else if model.backups[restoration.from].get(item) is some(original) {
+    command.perform(edit writer, request, paths)
+    model.pending[item] = original
+  } else {
+    var message = ""
+    command.perform(edit writer, request, paths) catch e { message = "{e}" }
+    expect message == "can't restore from {restoration.from}: there's no dossier for {item}"
+  }
 }
 
 // Returns whether the commit was reported as done.
@@ -231,6 +285,12 @@ fn check_history(steps: [Step]) {
     writer = take_step(writer, edit model, step, serial)
     expect agrees(writer.view(), model.pending)
   }
+
+  // Whatever came after it, each backup has just the commit that it was made from.
+  for name, dossiers in model.backups {
+    expect store.inspect("./{name}", view => agrees(view, dossiers))
+    expect audit.check_store("./{name}").free_pages == 0
+  }
 }
 
 test "any history agrees with the model" (steps: List<Step>) { check_history(steps) }
@@ -243,13 +303,17 @@ fn random_step(edit rng: random.Rng, items: [Name]) -> Step {
   item = pick(edit rng, items)
   filling = if rng.below(2) == 0 { Filling.no_zeros } else { pick(edit rng, Filling.all) }
   position = Position { landmark: pick(edit rng, Landmark.all), nudge: pick(edit rng, Nudge.all) }
-  match rng.below(21) {
+  replace = rng.below(4) != 0
+  match rng.below(27) {
     0..=9 => :write(item, position, pick(edit rng, Length.all), filling)
     10..=13 => :resize(item, position)
     14 => :delete(item)
     15..=16 => :commit
     17 => :roll_back
     18 => :kill
+    19..=21 => :rename(item, pick(edit rng, items), replace)
+    22 => :back_up
+    23..=24 => :restore(item, u8(rng.below(256)), replace)
     else => :lose_power_in_commit(rng.below(11), u8(rng.below(256)))
   }
 }
@@ -259,7 +323,7 @@ test "long histories agree with the model" {
   set_time_limit(120s)
   var rng = random.new(each(0..10))
   items = Name.all[..each(2, Name.all.size)]
-  check_history(List.filled_by(300, _ => random_step(edit rng, items)))
+  check_history(List.filled_by(400, _ => random_step(edit rng, items)))
 }
 
 test "every pair of sizes agrees with the model, as the index gains and loses levels" {
