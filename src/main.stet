@@ -33,7 +33,11 @@ claim never uses files except [
 claim never uses header.publish except [Pager.commit]
 claim never uses Pager.commit except [Store.commit]
 claim never uses header.recover except [Store.open]
-claim never uses Pager.new except [Store.open, Store.in_empty_file]
+claim never uses Pager.new except [Store.open]
+
+// The only other writer is a backup's, whose file is the draft that was made for it.
+claim never uses Pager.in_empty_file except [Store.in_empty_file]
+claim before Pager.in_empty_file(file) inside draft.save_new { draft.is_same_as_draft(file) }
 
 // No command reads the store before it has asked for a sync. A killed writer's header may be only
 // in memory, and a power cut would take back the commit that was shown or built on.

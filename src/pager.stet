@@ -34,6 +34,12 @@ pub fn Pager.new(take file: io.File, committed: BitSet) -> Pager {
   Pager { file, space }
 }
 
+// Takes over a file that has no commit yet. Every page counts as free, so the file has to be empty.
+pub fn Pager.in_empty_file(take file: io.File) -> Pager {
+  if file.size() != 0 { panic("a new store's file is empty") }
+  Pager { file, space: Space.new(BitSet.new()) }
+}
+
 fn trim(file: io.File, space: Space) {
   needed = space.end * page_size
   if file.size() > needed { file.resize(needed) }

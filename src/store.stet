@@ -189,11 +189,15 @@ pub fn Store.open(path: Path) -> Store {
 
 // Starts a store in a file that nobody else has. It has no header until its first commit.
 pub fn Store.in_empty_file(take file: io.File) -> Store {
-  if file.size() != 0 { panic("a new store's file is empty") }
+  // It neither writes nor cuts, and it never gives a writer for a file that has anything in it.
+  claim never uses files except [files.read]
+  claim if succeeds {
+    last io.File.size(measured) returned 0 and measured.handle.id() == result.pager.file.handle.id()
+  }
 
   catalog = Catalog.load(file, Blob {})
   page_map = PageMap.load(file, Blob {})
-  Store { pager: Pager.new(file, BitSet.new()), catalog, page_map, was_cut_short: false }
+  Store { pager: Pager.in_empty_file(file), catalog, page_map, was_cut_short: false }
 }
 
 pub fn Store.view(self) -> View {
