@@ -48,6 +48,7 @@ claim before Catalog.put(_, _, _, dossier) inside Store.create,
   Store.write,
   Store.shorten,
   Store.extend,
+  Store.rename,
   Store.copy_in {
     every pages: Pages {
       if pages.agree()
@@ -59,12 +60,17 @@ claim before Catalog.put(_, _, _, dossier) inside Store.create,
     }
   }
 
-// No dossier is removed until the pages that its index leads to have been released.
-claim before Catalog.remove(_, _, item) inside Store.delete {
-  last Catalog.find(_, _, sought) returned some(found)
-    and sought == item
-    and last Blob.discard(dossier, _) returned _
-    and dossier == found
+// No dossier is removed until the pages that its index leads to have been released, or it has been
+// filed under another name.
+claim before Catalog.remove(_, _, item) inside Store.delete, Store.rename {
+  if Catalog.put called {
+    last Catalog.put(_, _, new, filed) returned _ and new != item and store.was_found(item, filed)
+  } else {
+    last Catalog.find(_, _, sought) returned some(found)
+      and sought == item
+      and last Blob.discard(dossier, _) returned _
+      and dossier == found
+  }
 }
 
 // Keeps a museum's provenance dossiers in one crash-safe file.

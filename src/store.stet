@@ -325,6 +325,7 @@ pub fn Store.copy_in(edit self, item: Item, source: io.File, original: Blob) {
 pub fn Store.delete(edit self, item: Item) {
   claim before Catalog.remove(_, _, name) { name == item }
   claim if succeeds { Catalog.remove returned _ }
+  claim never uses Catalog.put
 
   // One that fails partway can't be committed.
   claim if Blob.discard called { @is_half_changed == fails }
@@ -376,19 +377,57 @@ fn Store.release_unreached(edit self) {
 
 // Files a dossier under another name, and leaves its pages where they are.
 pub fn Store.rename(edit self, item: Item, new: Item, replace: Bool) {
-  dossier = @view().dossier(item)
-  if @view().has(new) {
-    if not replace { fail Refusal.exists(new) }
-    if new == item { fail Refusal.replaces_itself(item) }
-
-    // This may free every page that no listed dossier reaches, so `item` has to be listed still.
-    @delete(new)
+  // The very dossier that `item` had is filed under `new`, and then `item` alone is removed.
+  claim before Catalog.put(_, _, name, dossier) { name == new and was_found(item, dossier) }
+  claim before Catalog.remove(_, _, name) {
+    name == if Catalog.put called { item } else { new }
   }
+
+  claim if succeeds {
+    new != item
+      and Catalog.put returned _
+      and last Catalog.remove(_, _, name) returned _
+      and name == item
+  }
+
+  // It never deletes the dossier that it's renaming, nor any other unless it was told to.
+  claim before Store.delete(_, name) {
+    replace and name == new and name != item and Catalog.remove never called
+  }
+
+  claim before Catalog.put(_, _, _, _) { was_found(new, none) or Store.delete returned _ }
+
+  // It writes no page, and only that deletion changes which are in use.
+  claim never uses files except [files.read]
+  claim if Store.delete never called { identical(@pager.space, (old @pager).space) }
+  claim every Store.delete(deleted, _) returned _ { identical(@pager.space, deleted.pager.space) }
+
+  // One that's refused changes nothing, and one that fails partway can't be committed.
+  claim if fails Refusal(_) {
+    identical(@catalog, old @catalog)
+      and identical(@pager.space, (old @pager).space)
+      and not @is_half_changed
+  }
+
+  claim if Blob.discard called or Catalog.put called { @is_half_changed == fails }
+
+  dossier = @view().dossier(item)
+  is_taken = @view().has(new)
+  if is_taken and not replace { fail Refusal.exists(new) }
+  if new == item { fail Refusal.replaces_itself(item) }
+
+  // This may free every page that no listed dossier reaches, so `item` has to be listed still.
+  if is_taken { @delete(new) }
 
   @is_half_changed = true
   @catalog.put(@pager.file, new, dossier)
   @catalog.remove(@pager.file, item)
   @is_half_changed = false
+}
+
+// Whether the catalog has given this answer for the item.
+pub spec fn was_found(item: Item, dossier: Blob?) -> Bool {
+  any Catalog.find(_, _, sought) returned found { sought == item and found == dossier }
 }
 
 // If this fails, the store has either all of the changes or none of them.
