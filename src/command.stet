@@ -113,6 +113,11 @@ fn refuse_if_cut_short(writer: Store) {
 pub fn commit(edit writer: Store) {
   claim if succeeds { Store.commit returned _ }
 
+  // The commit goes to the file that the store's name leads to as it begins.
+  claim before Store.commit(committed) {
+    last io.stat returned some(named) and committed.is_known_to_be(named)
+  }
+
   writer.commit() catch e {
     Log.line("dossiers: the commit was interrupted, so the store has either all of it or none")
     fail e

@@ -35,6 +35,9 @@ claim never uses Pager.commit except [Store.commit]
 claim never uses header.recover except [Store.open]
 claim never uses Pager.new except [Store.open]
 
+// Every commit looks at the store's name first, apart from a backup's, whose file has none yet.
+claim never uses Store.commit except [command.commit, backup.make]
+
 // The only other writer is a backup's, whose file is the draft that was made for it.
 claim never uses Pager.in_empty_file except [Store.in_empty_file]
 claim before Pager.in_empty_file(file) inside draft.save_new { draft.is_same_as_draft(file) }

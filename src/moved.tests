@@ -1,9 +1,9 @@
 // These tests run the real main, and rename or replace its store meanwhile.
 import file_details
 import io
-import server/scenarios { HostProcess, becomes_true, main_host, start_command }
+import server/scenarios { HostProcess, becomes_true, main_host, read_file_bytes, start_command }
 import ./main
-import ./stores { make_store, output }
+import ./stores { make_store, output, shown }
 
 fn with_museum(scene: fn()) {
   scenarios.run(main.main, autostart: false, () => {
@@ -27,6 +27,24 @@ fn finish(session: HostProcess, lines: Str) -> Int? {
   session.wait_for_exit(1m)
 }
 
+type Swap = renamed | replaced | replaced_and_kept | replaced_by_link | removed
+
+fn swap_store(swap: Swap) {
+  main_host().run_function(() => match swap {
+    :renamed => io.rename("museum", "old")
+    :replaced => io.rename("new", "museum")
+    :replaced_and_kept => {
+      file_details.make_hard_link("museum", "old")
+      io.rename("new", "museum")
+    }
+    :replaced_by_link => {
+      io.rename("museum", "old")
+      file_details.make_symlink("new", "museum")
+    }
+    :removed => io.remove("museum")
+  })
+}
+
 const moved = "dossiers: the store was moved or replaced, so nothing was committed\n"
 
 test "no commit is reported once a backup has taken the store's place" with scenarios {
@@ -35,16 +53,62 @@ test "no commit is reported once a backup has taken the store's place" with scen
     waiting = start_command("museum write vase 0 --text Alba")
     expect waiting.wait_for_exit(1s) is none
 
-    main_host().run_function(() => {
-      file_details.make_hard_link("museum", "old")
-      io.rename("new", "museum")
-    })
-
+    swap_store(:replaced_and_kept)
     expect finish(session, "commit\n") == 1 and session.stdout() == "Duke"
     expect session.stderr() == "dossiers: the session stopped at line 3\n{moved}"
     expect waiting.wait_for_exit(1m) == 1 and waiting.stderr() == moved
     for item in ["urn", "vase"] {
       expect output("old read {item} 0 4") + output("museum read {item} 0 4") == "DukeEste"
     }
+  })
+}
+
+// What a store holds, or none if there's no such file.
+fn summary(name: Str) -> Text? {
+  if read_file_bytes(name) is none { return none }
+  output("{name} list") + shown(name, "urn")
+}
+
+test "however the store loses its name, no kind of change is committed or reported" with scenarios {
+  swap = each(Swap.all)
+  change = each(
+    "create bowl",
+    "write urn 0 --text Alba",
+    "shorten urn 1",
+    "extend urn 9000",
+    "delete urn",
+    "rename vase urn --replace",
+    "restore urn --from monday --replace",
+  )
+  with_museum(() => {
+    make_store("monday", "Medici")
+    untouched = [summary("museum"), summary("new"), none]
+    session = open_session(each(change, ""))
+    waiting = start_command("museum {change}")
+    expect waiting.wait_for_exit(1s) is none
+
+    swap_store(swap)
+    expect finish(session, "commit\n") == 1 and session.stdout() == "Duke"
+    expect waiting.wait_for_exit(1m) == 1
+    for refused in [session, waiting] {
+      expect refused.stderr().ends_with(moved) and not refused.stderr().contains("interrupted")
+    }
+
+    for name in ["museum", "new", "old"] { expect untouched.has(summary(name)) }
+  })
+}
+
+test "a commit goes ahead if the name leads to the same file again" with scenarios {
+  with_museum(() => {
+    session = open_session("write urn 0 --text Alba")
+    swap_store(:renamed)
+    main_host().run_function(() => match each(0..3) {
+      0 => io.rename("old", "museum")
+      1 => file_details.make_hard_link("old", "museum")
+      else => file_details.make_symlink("old", "museum")
+    })
+
+    expect finish(session, "commit\n") == 0 and session.stdout() == "Dukecommitted\n"
+    expect output("museum read urn 0 4") == "Alba"
   })
 }

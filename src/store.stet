@@ -206,6 +206,13 @@ pub fn Store.view(self) -> View {
   View { file: @pager.file, catalog: @catalog, page_map: @page_map.blob }
 }
 
+// Whether the system has said that the writer's file is this one.
+pub spec fn Store.is_known_to_be(self, other: io.Stat) -> Bool {
+  any io.File.stat(opened) returned own {
+    opened.handle.id() == @pager.file.handle.id() and own.is_same_file(other)
+  }
+}
+
 pub fn Store.create(edit self, item: Item) {
   // It never replaces a dossier.
   claim before Catalog.put(_, _, name, dossier) {
