@@ -27,6 +27,7 @@
 13. A renamed dossier reads back exactly as it did before.
 14. After a kill or a power cut, a rename is all done or not done. One that's refused changes nothing.
 15. Starting a backup's file never writes over or cuts an existing store.
+16. A commit is never reported into a file that had lost the store's name before the commit began.
 
 ## Other rules
 - Only `init` and `backup` make a store, and they never replace a file, or even a broken link.
@@ -48,6 +49,8 @@
 - A commit that's killed or fails before it's reported may still have happened, as a whole. Any
   command that reads the store then says for good whether it did, unless the disk failed a sync.
   After that, only a writer settles it, and a session with no input will do.
+- A commit is refused unless STORE leads to the file that the command opened, even if nothing is
+  pending. It may lead there through a link, or after being moved away and back.
 - A store has one writer or many readers at a time, and the others wait with no limit. A session is
   a writer from its first input until it ends. So one `list`, `stat` or `check` of the same store
   can be piped into it. A long `read`, or a command that starts after that input, would wait for

@@ -11,7 +11,7 @@ import ./blob { levels_for }
 import ./catalog { Item }
 import ./index { Offset }
 import ./page { Damaged }
-import ./store { Reader, Refusal, SourceDamaged, Store, View }
+import ./store { Moved, Reader, Refusal, SourceDamaged, Store, View }
 
 // A Place is a path that may be anywhere. Only the command line can name one, and not a session.
 pub type Command<Place> =
@@ -110,13 +110,17 @@ fn refuse_if_cut_short(writer: Store) {
   if writer.is_cut_short() { fail Damaged { problem: "the file has been cut short" } }
 }
 
-pub fn commit(edit writer: Store) {
+pub fn commit(edit writer: Store, paths: Paths) {
   claim if succeeds { Store.commit returned _ }
 
   // The commit goes to the file that the store's name leads to as it begins.
   claim before Store.commit(committed) {
-    last io.stat returned some(named) and committed.is_known_to_be(named)
+    last io.stat(path) returned some(named)
+      and identical(path, paths.store)
+      and committed.is_known_to_be(named)
   }
+
+  if io.stat(paths.store) is not some(named) or not writer.is_file(named) { fail Moved {} }
 
   writer.commit() catch e {
     Log.line("dossiers: the commit was interrupted, so the store has either all of it or none")

@@ -101,7 +101,7 @@ fn run(request: Command<cli.File>, paths: Paths) -> u8 {
         | :restore(..) => {
       var writer = Store.open(paths.store)
       command.perform(edit writer, request, paths)
-      command.commit(edit writer)
+      command.commit(edit writer, paths)
     }
     :read(item, offset, length, encoding) => {
       store.inspect(

@@ -77,7 +77,7 @@ test "however the store loses its name, no kind of change is committed or report
     "shorten urn 1",
     "extend urn 9000",
     "delete urn",
-    "rename vase urn --replace",
+    "rename urn bowl",
     "restore urn --from monday --replace",
   )
   with_museum(() => {

@@ -29,7 +29,7 @@ pub fn run(paths: Paths) {
         :perform(request) => command.perform(edit writer, request, paths)
         :rollback => writer.roll_back()
         :commit => {
-          command.commit(edit writer)
+          command.commit(edit writer, paths)
           acknowledge()
         }
       }

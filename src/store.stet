@@ -49,6 +49,13 @@ pub SourceDamaged is Shown {
   fn text(self) -> Text { "{@damage}" }
 }
 
+// The store's name no longer leads to the file that the writer opened.
+pub data Moved {}
+
+pub Moved is Shown {
+  fn text(self) -> Text { "the store was moved or replaced, so nothing was committed" }
+}
+
 // Makes an empty store, unless something has that name already.
 pub fn initialize(path: Path) { header.create_file(path, bytes.encode(CommitRecord {})) }
 
@@ -178,7 +185,9 @@ pub fn Store.open(path: Path) -> Store {
   // Whoever made the file may have been killed before its name was synced.
   io.sync_parent(path)
 
-  record = CommitRecord.decode(header.recover(file))
+  // A sync says `missing` if the file lost its last name while we waited for the lock.
+  saved = header.recover(file) catch io.Error { reason: :missing, .. } { fail Moved {} }
+  record = CommitRecord.decode(saved)
   catalog = Catalog.load(file, record.catalog)
   page_map = PageMap.load(file, record.page_map)
   committed = page_map.used_pages(file)
@@ -205,6 +214,9 @@ pub fn Store.view(self) -> View {
 
   View { file: @pager.file, catalog: @catalog, page_map: @page_map.blob }
 }
+
+// Whether the writer's file is this one, whatever it's called by now.
+pub fn Store.is_file(self, other: io.Stat) -> Bool { @pager.file.stat().is_same_file(other) }
 
 // Whether the system has said that the writer's file is this one.
 pub spec fn Store.is_known_to_be(self, other: io.Stat) -> Bool {
