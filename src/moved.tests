@@ -112,3 +112,14 @@ test "a commit goes ahead if the name leads to the same file again" with scenari
     expect output("museum read urn 0 4") == "Alba"
   })
 }
+
+test "a store that's renamed during a session isn't written into one of its dossiers"
+    with scenarios {
+  with_museum(() => {
+    session = open_session("create bowl\nwrite bowl 0 --text secret\ncommit\ndelete bowl\ncommit")
+    swap_store(:renamed)
+    expect finish(session, "write urn 0 --file old\nread urn\n") == 1
+    expect not session.stdout_bytes().contains("secret")
+    expect session.stderr().ends_with("line 7\ndossiers: --file is the store itself\n")
+  })
+}
