@@ -1,9 +1,12 @@
 // These tests run the real main, and rename or replace its store meanwhile.
 import file_details
 import io
-import server/scenarios { HostProcess, becomes_true, main_host, read_file_bytes, start_command }
+import sim
+import server/scenarios {
+  HostProcess, becomes_true, main_host, read_file_bytes, run_command, start_command, write_file,
+}
 import ./main
-import ./stores { make_store, output, shown }
+import ./stores { make_store, output, refused, shown }
 
 fn with_museum(scene: fn()) {
   scenarios.run(main.main, autostart: false, () => {
@@ -90,8 +93,8 @@ test "however the store loses its name, no kind of change is committed or report
     swap_store(swap)
     expect finish(session, "commit\n") == 1 and session.stdout() == "Duke"
     expect waiting.wait_for_exit(1m) == 1
-    for refused in [session, waiting] {
-      expect refused.stderr().ends_with(moved) and not refused.stderr().contains("interrupted")
+    for writer in [session, waiting] {
+      expect writer.stderr().ends_with(moved) and not writer.stderr().contains("interrupted")
     }
 
     for name in ["museum", "new", "old"] { expect untouched.has(summary(name)) }
@@ -121,5 +124,46 @@ test "a store that's renamed during a session isn't written into one of its doss
     expect finish(session, "write urn 0 --file old\nread urn\n") == 1
     expect not session.stdout_bytes().contains("secret")
     expect session.stderr().ends_with("line 7\ndossiers: --file is the store itself\n")
+  })
+}
+
+test "the open store is refused as a source under each name that leads to it" with scenarios {
+  (line, option) =
+    each(("write urn 0", "--file"), ("restore urn {each("", "--replace")}", "--from"))
+  with_museum(() => {
+    session = open_session()
+    swap_store(each(:renamed, :replaced_and_kept, :replaced_by_link))
+    main_host().run_function(() => {
+      file_details.make_hard_link("old", "hard")
+      file_details.make_symlink("old", "soft")
+    })
+
+    expect finish(session, "{line} {option} {each("old", "hard", "soft")}\n") == 1
+    expect session.stderr().ends_with("dossiers: {option} is the store itself\n")
+  })
+}
+
+test "whenever the store takes a source's name, none of its own bytes reach a dossier"
+    with scenarios {
+  operation = each(1..=40)
+  with_museum(() => {
+    write_file("scan", "Alba")
+    (outcome, linked) = sim.pause_at_file_operation(
+      operation,
+      1m,
+      () => run_command("museum write urn 0 --file scan"),
+      _ => main_host().run_function(() => {
+        io.remove("scan")
+        file_details.make_hard_link("museum", "scan")
+      }),
+    )
+
+    if operation == 40 { expect linked is none }  // So no operation was left out.
+    if outcome.exit_code == 0 {
+      expect output("museum read urn 0 4") == "Alba"
+    } else {
+      expect outcome == refused("--file is the store itself")
+      expect output("museum read urn 0 4") == "Duke"
+    }
   })
 }
