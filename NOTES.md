@@ -10,7 +10,8 @@
 2. Changes that I didn't commit vanish completely. I never see part of a commit.
 3. A dossier reads back exactly what I wrote, and changing one never changes another.
 4. Holes and extensions read as zeros. What was deleted or cut off never comes back, in any dossier,
-   unless I restore it from a backup.
+   unless I restore it from a backup. Nor does it come back through the store's own file, under any
+   name.
 5. A page is never treated as free, or written over, while a committed dossier still reaches it.
 6. A hole takes no data pages, and freed pages are used again before the file grows.
 7. If a page that I need is damaged, I'm told so. I'm never given wrong bytes.
@@ -37,8 +38,8 @@
 - A page that holds only zeros becomes a hole, even if the zeros were written.
 - A write takes just one `--text`, `--hex` or `--file`, and refuses a second.
 - `write --file` and `restore --from` take a path inside the current folder, or inside
-  `--files FOLDER`, with no `..`. They refuse the store itself. `backup --to` takes any path in a
-  folder that exists, whatever `--files` says.
+  `--files FOLDER`, with no `..`. They refuse the open store itself, whatever it's called by then.
+  `backup --to` takes any path in a folder that exists, whatever `--files` says.
 - The first line that fails ends a session. That, or input that ends with changes pending, discards
   what wasn't committed and exits with 1. A session can't run `init`, `check`, `backup` or
   `session`.

@@ -72,6 +72,7 @@ const chunk_size = 1 << 20
 // the writer has to be dropped.
 pub fn perform<Place>(edit writer: Store, command: Command<Place>, paths: Paths) {
   claim Store.commit never called
+  claim never uses io.Reader.fill except [write_file]
 
   // Only a deletion can mend a file that has lost its end, by freeing the pages that were there.
   if not may_delete(command) { refuse_if_cut_short(writer) }
@@ -117,7 +118,7 @@ pub fn commit(edit writer: Store, paths: Paths) {
   claim before Store.commit(committed) {
     last io.stat(path) returned some(named)
       and identical(path, paths.store)
-      and committed.is_known_to_be(named)
+      and committed.was_found_to_be(named)
   }
 
   if io.stat(paths.store) is not some(named) or not writer.is_file(named) { fail Moved {} }
@@ -145,17 +146,25 @@ fn write(edit writer: Store, item: Item, offset: Offset, source: Source, paths: 
 }
 
 fn source_path(option: Literal, name: Str, paths: Paths) -> Path {
-  path = paths.files.resolve_inside(name) catch _ {
+  paths.files.resolve_inside(name) catch _ {
     fail error.other("{option} takes a relative path inside the --files folder")
   }
-
-  // The store's free pages would carry deleted contents into a dossier.
-  if io.is_same_file(path, paths.store) { fail error.other("{option} is the store itself") }
-  path
 }
 
 fn write_file(edit writer: Store, item: Item, offset: Offset, path: Path) {
-  var input = io.reader(path), at = offset
+  // The store's free pages would carry deleted contents into a dossier. Names can change at any
+  // moment, so it's the two open files that are compared.
+  claim never uses files except [Store.write, io.open, io.File.stat, io.File.reader, io.Reader.fill]
+  claim before io.File.reader(source, _, _) {
+    any io.File.stat(opened) returned found {
+      opened.handle.id() == source.handle.id() and (old writer).was_found_not_to_be(found)
+    }
+  }
+
+  file = io.open(path)
+  if writer.is_file(file.stat()) { fail error.other("--file is the store itself") }
+
+  var input = file.reader(), at = offset
   loop {
     size = min(input.fill(chunk_size), chunk_size)
     writer.write(item, at, input.buffered()[..size])
@@ -170,6 +179,12 @@ fn write_file(edit writer: Store, item: Item, offset: Offset, path: Path) {
 fn restore(edit writer: Store, item: Item, restoration: Restoration, paths: Paths) {
   name = restoration.from
   path = source_path("--from", name, paths)
+
+  // If the store only takes that name after this, the writer's own lock keeps the reader out.
+  if io.stat(path) is some(found) and writer.is_file(found) {
+    fail error.other("--from is the store itself")
+  }
+
   has_dossier = writer.view().has(item)
   if has_dossier and not restoration.replace { fail Refusal.exists(item) }
 

@@ -218,10 +218,16 @@ pub fn Store.view(self) -> View {
 // Whether the writer's file is this one, whatever it's called by now.
 pub fn Store.is_file(self, other: io.Stat) -> Bool { @pager.file.stat().is_same_file(other) }
 
-// Whether the system has said that the writer's file is this one.
-pub spec fn Store.is_known_to_be(self, other: io.Stat) -> Bool {
+// Whether the system has said that the writer's file is this one, or that it isn't.
+pub spec fn Store.was_found_to_be(self, other: io.Stat) -> Bool {
   any io.File.stat(opened) returned own {
     opened.handle.id() == @pager.file.handle.id() and own.is_same_file(other)
+  }
+}
+
+pub spec fn Store.was_found_not_to_be(self, other: io.Stat) -> Bool {
+  any io.File.stat(opened) returned own {
+    opened.handle.id() == @pager.file.handle.id() and not own.is_same_file(other)
   }
 }
 
