@@ -142,14 +142,31 @@ test "damaged dossiers are named, and either fail a backup or are left out whole
   })
 }
 
-test "a damaged catalog fails a backup either way" with scenarios {
+test "a damaged catalog fails a plain backup, and a damaged directory fails any" with scenarios {
   with_museum(() => {
     number = each(8..=10)
     damage_page("museum", number)
     names = file_names()
-    expect run_command("{back_up} {each("", "--skip-damaged")}")
-      == refused("the store is damaged: page {number} doesn't match its checksum")
+    flag = if number == 10 { each("", "--skip-damaged") } else { "" }
+    for command in ["{back_up} {flag}", "museum list"] {
+      expect run_command(command)
+        == refused("the store is damaged: page {number} doesn't match its checksum")
+    }
+
     expect file_names() == names
+  })
+}
+
+test "a backup can skip a damaged part of the catalog, and says so" with scenarios {
+  with_museum(() => {
+    damage_page("museum", 8)
+    expect run_command("{back_up} --skip-damaged") == CommandResult {
+      exit_code: 1,
+      stdout: "copied dossiers=1 data_pages=2 index_pages=1\n",
+      stderr: "dossiers: part of the catalog is damaged, so dossiers may be missing\n",
+    }
+
+    expect_copy_of(["vase"])
   })
 }
 
