@@ -29,6 +29,7 @@
 14. After a kill or a power cut, a rename is all done or not done. One that's refused changes nothing.
 15. Starting a backup's file never writes over or cuts an existing store.
 16. A commit is never reported into a file that had lost the store's name before the commit began.
+17. A backup that left anything out says so, and exits with 1.
 
 ## Other rules
 - Only `init` and `backup` make a store, and they never replace a file, or even a broken link.
@@ -74,9 +75,9 @@
 - While pages in use are cut off the end of the file, a writer refuses every command but `delete`,
   a `restore --replace` or `rename --replace` whose deletion frees the last of them, and a session's
   `commit` and `rollback`.
-- Damage to the catalog or the page map isn't repaired. A damaged catalog fails a backup, even with
-  `--skip-damaged`. A damaged page map doesn't matter to a backup, or in the store that's restored
-  from.
+- Damage to the catalog or the page map isn't repaired. A damaged catalog fails `list`, and a backup
+  without `--skip-damaged`. A damaged page map doesn't matter to a backup, or in the store that's
+  restored from.
 - A read that the disk refuses isn't counted as damage. It fails the command, even `delete`.
 - `backup` is a reader, and copies the last commit. It names damaged dossiers as `check` does, exits
   with 1 and makes no copy. With `--skip-damaged` it copies the others, even if there are none, and

@@ -16,12 +16,20 @@ pub data Report {
   free_pages: Int,
 }
 
-// These items' dossiers have damaged pages, and so may the page map.
-pub data DamagedDossiers { items: List<Text>, page_map: Damaged? }
+// These items' dossiers have damaged pages, and so may the catalog or the page map.
+pub data DamagedDossiers {
+  items: List<Text>,
+  is_catalog_damaged: Bool = false,
+  page_map: Damaged? = none,
+}
 
-// One line for each dossier, and then one for the page map if it's damaged.
+// One line for each dossier, and then one for each other part that's damaged.
 pub fn DamagedDossiers.lines(self) -> List<Text> {
   var lines = @items.map(item => "the dossier for {shlex.quote(item)} is damaged")
+  if @is_catalog_damaged {
+    lines.push("part of the catalog is damaged, so dossiers may be missing")
+  }
+
   if @page_map is some(damage) { lines.push("{damage}") }
   lines
 }

@@ -9,14 +9,22 @@ import ./store { Reader, Store }
 
 pub data Report { dossiers: Int, pages: PageCounts, left_out: DamagedDossiers }
 
+pub fn Report.is_complete(self) -> Bool {
+  @left_out.items.is_empty() and not @left_out.is_catalog_damaged
+}
+
 pub fn make(from: Path, to: Path, skip_damaged: Bool) -> Report {
   reader = Reader.open(from, forever)
   view = reader.view()
   if io.exists(to) { fail io.error(to, :exists) }  // This is only to fail before the long part.
 
+  (entries, catalog_damage) = view.catalog.salvage(view.file)
+  if not skip_damaged and catalog_damage is some(damage) { fail damage }
+
   // Damage is found first, so that no page of a dossier that's left out ever reaches the copy.
-  var sound = List<(Text, Blob)>(), left_out = DamagedDossiers { items: [], page_map: none }
-  for (item, dossier) in view.catalog.entries(view.file) {
+  var sound = List<(Text, Blob)>()
+  var left_out = DamagedDossiers { items: [], is_catalog_damaged: catalog_damage is not none }
+  for (item, dossier) in entries {
     if audit.find_damage(view.file, dossier) is none {
       sound.push((item, dossier))
     } else {

@@ -46,13 +46,30 @@ pub fn Catalog.find(self, file: io.File, item: Item) -> Blob? {
 // Every item's name and dossier, in order of name.
 pub fn Catalog.entries(self, file: io.File) -> List<(Text, Blob)> {
   var found = List<(Text, Blob)>()
+  for number in u8(0)..=u8.max_value() { @add_entries(file, number, edit found) }
+  found.sort_by(entry => entry.0[..])
+  found
+}
+
+// The entries that `find` can still give, and what's wrong with the first bucket that it can't
+// read.
+pub fn Catalog.salvage(self, file: io.File) -> (List<(Text, Blob)>, Damaged?) {
+  claim if succeeds { (result.1 is none) == Catalog.load_bucket never failed }
+
+  var found = List<(Text, Blob)>(), first_damage: Damaged? = none
   for number in u8(0)..=u8.max_value() {
-    bucket = @unsaved.get(number) else @load_bucket(file, number)
-    for name, dossier in bucket.dossiers { found.push((name, dossier)) }
+    @add_entries(file, number, edit found) catch Damaged(damage) {
+      first_damage = first_damage else damage
+    }
   }
 
   found.sort_by(entry => entry.0[..])
-  found
+  (found, first_damage)
+}
+
+fn Catalog.add_entries(self, file: io.File, number: u8, edit found: List<(Text, Blob)>) {
+  bucket = @unsaved.get(number) else @load_bucket(file, number)
+  for name, dossier in bucket.dossiers { found.push((name, dossier)) }
 }
 
 // The blobs that the catalog itself is saved in.

@@ -85,7 +85,11 @@ fn expect_check_to_name_damaged(dossiers: Map<Text, Known>) {
   if items.is_empty() {
     expect audit.check_store("store").dossiers == dossiers.size
   } else {
-    expect audit.check_store("store") fails audit.DamagedDossiers { items, page_map: none }
+    expect audit.check_store("store") fails audit.DamagedDossiers {
+      items,
+      is_catalog_damaged: false,
+      page_map: none,
+    }
   }
 }
 
