@@ -1,5 +1,7 @@
 // Helpers for the tests that run the real main on more than one store.
 import server/scenarios { CommandResult, read_file_bytes, run_command, write_file }
+import system { Disk, OpenFile }
+import ./main
 import ./page { page_size }
 
 // Runs a command that has to succeed, and returns what it prints.
@@ -20,6 +22,33 @@ pub fn file_bytes(name: Str) -> List<u8> {
 pub fn damage_page(name: Str, number: Int) {
   var contents = file_bytes(name)
   contents[number * page_size + 100] ^= 1
+  write_file(name, contents)
+}
+
+const bad_sector = "BAD SECTOR"
+
+// Gives an I/O error for each page that `make_unreadable` has marked.
+data FailingDisk {}
+
+FailingDisk is Disk {
+  fn read_at(self, file: OpenFile, at: Int, edit into: [u8]) -> Disk.read_at {
+    outcome = Disk.read_at(file, at, edit into)
+    if into.starts_with(bad_sector) { :failed(:other) } else { outcome }
+  }
+
+  forward open, open_like, open_to_change, open_above, save_target, draft, draft_in_turn, draft_like
+  forward create_to_replace, publish, copy_range, read_at_yielding, write_at, sync, sync_yielding
+  forward resize, reserve, truncate_and_reopen, size, stat_file, lock, is_locked, sync_parent
+  forward unlink, keep_open, free_space, close, real_path
+}
+
+pub fn on_failing_disk() -> u8 {
+  with Disk = FailingDisk {} { main.main() }
+}
+
+pub fn make_unreadable(name: Str, number: Int) {
+  var contents = file_bytes(name)
+  contents[number * page_size..][..bad_sector.size].copy_from(bad_sector)
   write_file(name, contents)
 }
 
