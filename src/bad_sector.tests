@@ -1,6 +1,11 @@
 // These tests run the real main on a disk that gives an I/O error for some pages.
-import server/scenarios { CommandResult, read_file_bytes, run_command }
-import ./stores { make_store, make_unreadable, on_failing_disk, output, refused, shown }
+import system { Disk }
+import server/scenarios { CommandResult, read_file_bytes, run_command, write_file }
+import ./main
+import ./stores {
+  FailingDisk, damage_page, file_bytes, make_store, make_unreadable, on_failing_disk, output,
+  refused, shown,
+}
 
 fn with_museum(scene: fn()) {
   scenarios.run(on_failing_disk, autostart: false, () => {
@@ -21,5 +26,104 @@ test "a dossier with a bad sector is named, and either fails a backup or is left
       == CommandResult { ..named, stdout: "copied dossiers=1 data_pages=2 index_pages=1\n" }
     expect output("monday list") + shown("monday", "vase")
       == "8196 vase\n" + shown("museum", "vase")
+  })
+}
+
+test "whichever read of a dossier's page is the one that fails, that dossier is named"
+    with scenarios {
+  (item, other, first_page) = each(("urn", "vase", 2), ("vase", "urn", 5))
+  weak_page = first_page + each(0..3)
+  good_reads = each(0..4)
+  command = each("check", "backup --to monday", "backup --to monday --skip-damaged")
+  scenarios.run(
+    main.main,
+    autostart: false,
+    other_programs: _ => {
+      with Disk = FailingDisk { weak_page, good_reads } { main.main() }
+    },
+    () => {
+      make_store("museum", "Duke")
+      outcome = run_command("museum {command}", program: "weak")
+      if outcome.exit_code == 0 {
+        // It had no need to read the page so often.
+        expect good_reads > 0 and outcome.stderr == "" and outcome.stdout.contains("dossiers=2 ")
+      } else if command.ends_with("--skip-damaged") {
+        stdout = "copied dossiers=1 data_pages=2 index_pages=1\n"
+        expect outcome
+          == CommandResult { ..refused("the dossier for {item} can't be read"), stdout }
+        expect output("monday check").ends_with(" free_pages=0\n")
+        expect shown("monday", other) == shown("museum", other)
+        expect not file_bytes("monday").contains(item)
+      } else {
+        expect outcome == refused("the dossier for {item} can't be read")
+        expect read_file_bytes("monday") is none
+      }
+    },
+  )
+}
+
+const io_error = `"museum": the system reported an error`
+
+test "damaged and unreadable dossiers get a line each, and then the page map does" with scenarios {
+  with_museum(() => {
+    damage_page("museum", 3)
+    make_unreadable("museum", 5)
+    damage_page("museum", 6)
+    named = "the dossier for urn is damaged\ndossiers: the dossier for vase can't be read"
+    expect run_command("museum check") == refused(named)
+
+    make_unreadable("museum", 11)
+    expect run_command("museum check") == refused("{named}\ndossiers: {io_error}")
+  })
+}
+
+test "only a backup counts an unreadable catalog page as a damaged one" with scenarios {
+  with_museum(() => {
+    number = each(8..=10)
+    make_unreadable("museum", number)
+    expect run_command(each("museum check", "museum list")) == refused(io_error)
+    expect run_command("museum backup --to monday")
+      == refused("the store is damaged: page {number} can't be read")
+  })
+}
+
+test "an unreadable header fails a check or a backup, and an unreadable page map just a check"
+    with scenarios {
+  with_museum(() => {
+    number = each(0, 1, 11)
+    make_unreadable("museum", number)
+    expect run_command("museum check") == refused(io_error)
+
+    outcome = run_command("museum backup --to monday --skip-damaged")
+    expect if number == 11 { outcome.exit_code == 0 } else { outcome == refused(io_error) }
+  })
+}
+
+test "a read that's refused for another reason isn't taken for a bad sector" with scenarios {
+  scenarios.run(
+    () => with Disk = FailingDisk { reason: :denied } { main.main() },
+    autostart: false,
+    () => {
+      make_store("museum", "Duke")
+      make_unreadable("museum", each(2..=10))
+      expect run_command("museum {each("check", "backup --to monday --skip-damaged")}")
+        == refused(`"museum": access is denied`)
+    },
+  )
+}
+
+test "a deletion that needs an unreadable page fails, since the page may read again"
+    with scenarios {
+  with_museum(() => {
+    // Once the urn's own index is damaged, it needs the vase's index and bucket.
+    number = each(4, 7, 9)
+    if number != 4 { damage_page("museum", 4) }
+    before = file_bytes("museum")
+    make_unreadable("museum", number)
+    expect run_command(each("museum delete urn", "museum rename vase urn --replace"))
+      == refused(io_error)
+
+    write_file("museum", concat([file_bytes("museum")[..8192], before[8192..]]))
+    expect output("museum list") == "8195 urn\n8196 vase\n"
   })
 }

@@ -1,9 +1,8 @@
 // Spoils random pages of a store, and compares what the real main backs up with what it can read.
 import random
 import server/scenarios { CommandResult, read_file_bytes, run_command }
-import ./main
 import ./page { header_pages, page_size }
-import ./stores { damage_page, file_bytes, output }
+import ./stores { damage_page, file_bytes, make_unreadable, on_failing_disk, output }
 
 // These are in the order of `list`. The bowl shares the vase's bucket of the catalog, and the long
 // name gives its bucket an index.
@@ -28,10 +27,15 @@ fn expect_backup_of_what_can_be_read() {
     // A read of no bytes needs only the catalog.
     if run_command("museum read {item} 0 0").exit_code != 0 {
       is_any_lost = true
-    } else if run_command("museum read {item}").exit_code != 0 {
-      named.add("dossiers: the dossier for {item} is damaged\n")
-    } else {
+      continue
+    }
+
+    problem = run_command("museum read {item}").stderr
+    if problem.is_empty() {
       sound.push(item)
+    } else {
+      flaw = if problem.contains("is damaged") { "is damaged" } else { "can't be read" }
+      named.add("dossiers: the dossier for {item} {flaw}\n")
     }
   }
 
@@ -65,13 +69,14 @@ fn expect_backup_of_what_can_be_read() {
   }
 }
 
-test "whichever pages are damaged, a backup has all that can be read, and says if that isn't all"
+test "whichever pages are damaged or unreadable, a backup has all the rest, and says so"
     with scenarios {
-  var rng = random.new(each(0..40))
-  scenarios.run(main.main, autostart: false, () => {
+  var rng = random.new(each(0..60))
+  scenarios.run(on_failing_disk, autostart: false, () => {
     percent = [4, 10, 30][rng.below(3)]
     for number in header_pages..make_museum() {
-      if rng.below(100) < percent { damage_page("museum", number) }
+      if rng.below(100) >= percent { continue }
+      if rng.below(2) == 0 { damage_page("museum", number) } else { make_unreadable("museum", number) }
     }
 
     expect_backup_of_what_can_be_read()

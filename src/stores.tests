@@ -1,6 +1,6 @@
 // Helpers for the tests that run the real main on more than one store.
 import server/scenarios { CommandResult, read_file_bytes, run_command, write_file }
-import system { Disk, OpenFile }
+import system { Disk, FileId, FsError, OpenFile }
 import ./main
 import ./page { page_size }
 
@@ -27,13 +27,25 @@ pub fn damage_page(name: Str, number: Int) {
 
 const bad_sector = "BAD SECTOR"
 
-// Gives an I/O error for each page that `make_unreadable` has marked.
-data FailingDisk {}
+// Gives an I/O error for each page that `make_unreadable` has marked. It can also fail a single read
+// of one page of the first file that's read, after it has let some others through.
+pub type FailingDisk {
+  pub weak_page: Int? = none,
+  pub good_reads: Int = 0,
+  pub reason: FsError = :other,
+  pub first_file: FileId? = none,
+}
 
-FailingDisk is Disk {
-  fn read_at(self, file: OpenFile, at: Int, edit into: [u8]) -> Disk.read_at {
+pub FailingDisk is Disk {
+  fn read_at(edit self, file: OpenFile, at: Int, edit into: [u8]) -> Disk.read_at {
+    @first_file = @first_file else file.id()
+    if @first_file == file.id() and @weak_page == at / page_size {
+      @good_reads -= 1
+      if @good_reads == -1 { return :failed(@reason) }
+    }
+
     outcome = Disk.read_at(file, at, edit into)
-    if into.starts_with(bad_sector) { :failed(:other) } else { outcome }
+    if into.starts_with(bad_sector) { :failed(@reason) } else { outcome }
   }
 
   forward open, open_like, open_to_change, open_above, save_target, draft, draft_in_turn, draft_like
