@@ -70,15 +70,19 @@
   says "an unused page isn't free". No command repairs that. They don't stop a backup, and aren't in
   it.
 - `check` prints a line on standard error for each dossier with a damaged data or index page, in the
-  order of `list`, prints nothing on standard output, and exits with 1. A damaged page map adds a
-  last line. If the catalog is damaged, it reports only that.
+  order of `list`, prints nothing on standard output, and exits with 1. A damaged or unreadable page
+  map adds a last line. If the catalog is damaged, it reports only that.
 - While pages in use are cut off the end of the file, a writer refuses every command but `delete`,
   a `restore --replace` or `rename --replace` whose deletion frees the last of them, and a session's
   `commit` and `rollback`.
 - Damage to the catalog or the page map isn't repaired. A damaged catalog fails `list`, and a backup
   without `--skip-damaged`. A damaged page map doesn't matter to a backup, or in the store that's
   restored from.
-- A read that the disk refuses isn't counted as damage. It fails the command, even `delete`.
+- To `check` and `backup`, a dossier with a page that gives an I/O error is like a damaged one, but
+  its line says "can't be read". It gets one line, for the first flaw that's met. To `backup`, such a
+  page in the catalog is a damaged one. Any other failed read fails the command, even `delete`, and
+  so does one that's refused for a reason such as permissions.
+- If a dossier's page fails only once a backup is copying it, the backup starts again without it.
 - `backup` is a reader, and copies the last commit. It names damaged dossiers as `check` does, exits
   with 1 and makes no copy. With `--skip-damaged` it copies the others, even if there are none, and
   still exits with 1.

@@ -3,11 +3,15 @@ import bitset { BitSet }
 import io
 import shlex
 import ./blob { Blob }
-import ./page { Damaged, header_pages, page_size }
+import ./page { Damaged, Unreadable, header_pages, page_size }
 import ./page_map { PageMap }
 import ./store
 
 pub data PageCounts { data_pages: Int = 0, index_pages: Int = 0 }
+
+fn PageCounts.add(edit self, level: Int) {
+  if level == 0 { @data_pages += 1 } else { @index_pages += 1 }
+}
 
 pub data Report {
   dossiers: Int,
@@ -16,32 +20,35 @@ pub data Report {
   free_pages: Int,
 }
 
-// These items' dossiers have damaged pages, and so may the catalog or the page map.
-pub data DamagedDossiers {
-  items: List<Text>,
-  is_catalog_damaged: Bool = false,
-  page_map: Damaged? = none,
+pub table Flaw | wording: Str {
+  damaged      | "is damaged"
+  unreadable   | "can't be read"
 }
 
-// One line for each dossier, and then one for each other part that's damaged.
+// These items' dossiers have flaws, and so may the rest of the store.
+pub data DamagedDossiers {
+  items: Map<Text, Flaw>,
+  is_catalog_damaged: Bool = false,
+  other_failure: Text? = none,
+}
+
+// One line for each dossier, in order of name, and then one for each other thing that's wrong.
 pub fn DamagedDossiers.lines(self) -> List<Text> {
-  var lines = @items.map(item => "the dossier for {shlex.quote(item)} is damaged")
+  var lines = @items.keys()
+    .sorted()
+    .map(item => { "the dossier for {shlex.quote(item)} {@items[item].wording}" })
+
   if @is_catalog_damaged {
     lines.push("part of the catalog is damaged, so dossiers may be missing")
   }
 
-  if @page_map is some(damage) { lines.push("{damage}") }
+  if @other_failure is some(failure) { lines.push(failure) }
   lines
 }
 
 pub fn count_pages(file: io.File, blobs: [Blob]) -> PageCounts {
   var counts = PageCounts {}
-  for blob in blobs {
-    blob.each_page(file, (_, level) => {
-      if level == 0 { counts.data_pages += 1 } else { counts.index_pages += 1 }
-    })
-  }
-
+  for blob in blobs { blob.each_page(file, (_, level) => counts.add(level)) }
   counts
 }
 
@@ -50,31 +57,39 @@ pub fn count_pages(file: io.File, blobs: [Blob]) -> PageCounts {
 pub fn check_store(path: Path) -> Report {
   store.inspect(path, view => {
     entries = view.catalog.entries(view.file)
-    dossiers = entries.map(entry => entry.1)
-    bookkeeping = view.bookkeeping()
-    reached = reach_once(view.file, dossiers + bookkeeping) catch Damaged(first) {
-      hurt = entries.filter(entry => find_damage(view.file, entry.1) is not none)
-      if hurt.is_empty() { fail first }
-      fail DamagedDossiers {
-        items: hurt.map(entry => entry.0),
-        page_map: find_damage(view.file, view.page_map),
-      }
+    var survey = Survey {}, hurt = Map<Text, Flaw>()
+    for (item, dossier) in entries {
+      // A page may fail on any read, so all of a dossier's are made here, where it can be named.
+      flaw = flaw_met_by(() => survey.add(view.file, dossier, shlex.quote(item)))
+      if flaw is some(found) { hurt[item] = found }
     }
 
+    if not hurt.is_empty() {
+      var found = DamagedDossiers { items: hurt }
+      read_every_page(view.file, view.page_map) catch e { found.other_failure = "{e}" }
+      fail found
+    }
+
+    pages = survey.pages
+    for blob in view.bookkeeping() { survey.add(view.file, blob, "its catalog or page map") }
+    if survey.shared_page is some(number) {
+      fail Damaged { problem: "page {number} has two owners" }
+    }
+
+    reached = survey.reached
     marked = PageMap.load(view.file, view.page_map).used_pages(view.file)
     if not marked.has_all(reached) { fail Damaged { problem: "a page in use is marked as free" } }
     if not reached.has_all(marked) { fail Damaged { problem: "an unused page isn't free" } }
+    if survey.with_stray_bytes is some(name) {
+      fail Damaged { problem: "there are stray bytes past the end of {name}" }
+    }
 
-    for (item, dossier) in entries { check_end(view.file, dossier, shlex.quote(item)) }
-    for blob in bookkeeping { check_end(view.file, blob, "its catalog or page map") }
-
-    pages = count_pages(view.file, dossiers)
     in_use = header_pages + reached.count()
     size = view.file.size()
     if size < in_use * page_size { fail Damaged { problem: "the file has been cut short" } }
 
     Report {
-      dossiers: dossiers.size,
+      dossiers: entries.size,
       pages,
       bookkeeping_pages: in_use - pages.data_pages - pages.index_pages,
       free_pages: size.ceil_div(page_size) - in_use,
@@ -82,27 +97,40 @@ pub fn check_store(path: Path) -> Report {
   })
 }
 
-fn check_end(file: io.File, blob: Blob, name: Str) {
-  if blob.has_anything_past_end(file) {
-    fail Damaged { problem: "there are stray bytes past the end of {name}" }
-  }
+// What a check has found in the blobs that it has read so far.
+data Survey {
+  reached: BitSet = BitSet.new(),
+  pages: PageCounts = PageCounts {},
+  shared_page: Int? = none,        // the first that has two owners
+  with_stray_bytes: Text? = none,  // the first blob that has anything past its end
 }
 
-pub fn find_damage(file: io.File, blob: Blob) -> Damaged? {
-  blob.each_page(file, (link, _) => _ = page.load(file, link)) catch Damaged(found) { return found }
+fn Survey.add(edit self, file: io.File, blob: Blob, name: Str) {
+  blob.each_page(file, (link, level) => {
+    _ = page.load(file, link)
+    @pages.add(level)
+    if not @reached.add(link.number) and @shared_page is none { @shared_page = link.number }
+  })
+
+  if @with_stray_bytes is none and blob.has_anything_past_end(file) { @with_stray_bytes = name }
+}
+
+pub fn find_flaw(file: io.File, blob: Blob) -> Flaw? {
+  flaw_met_by(() => read_every_page(file, blob))
+}
+
+fn flaw_met_by(read: fn() fails Damaged | Unreadable | io.Error) -> Flaw? {
+  read() catch e {
+    match e {
+      Damaged(_) => return :damaged
+      Unreadable(_) => return :unreadable
+      io.Error(failure) => fail failure
+    }
+  }
+
   none
 }
 
-fn reach_once(file: io.File, blobs: [Blob]) -> BitSet {
-  var reached = BitSet.new()
-  for blob in blobs {
-    blob.each_page(file, (link, _) => {
-      _ = page.load(file, link)
-      if not reached.add(link.number) {
-        fail Damaged { problem: "page {link.number} has two owners" }
-      }
-    })
-  }
-
-  reached
+fn read_every_page(file: io.File, blob: Blob) {
+  blob.each_page(file, (link, _) => _ = page.load(file, link))
 }

@@ -42,7 +42,8 @@ fn finding() -> Finding {
   _ = check_store("store") catch e {
     match e {
       Damaged(_) => return :store_damaged
-      DamagedDossiers(found) if found.items == ["vase"] => return :vase_damaged
+      DamagedDossiers(found) if found.items == Map.of_pairs([("vase", Flaw.damaged)]) =>
+        return :vase_damaged
       else => fail e
     }
   }

@@ -5,7 +5,8 @@ import io
 import ./audit { DamagedDossiers, PageCounts }
 import ./blob { Blob }
 import ./draft
-import ./store { Reader, Store }
+import ./page { Unreadable }
+import ./store { Reader, SourceDamaged, Store }
 
 pub data Report { dossiers: Int, pages: PageCounts, left_out: DamagedDossiers }
 
@@ -14,34 +15,56 @@ pub fn Report.is_complete(self) -> Bool {
 }
 
 pub fn make(from: Path, to: Path, skip_damaged: Bool) -> Report {
-  reader = Reader.open(from, forever)
+  reader = Reader.open(from, forever) catch Unreadable(bad_page) { fail bad_page.as_damage() }
   view = reader.view()
   if io.exists(to) { fail io.error(to, :exists) }  // This is only to fail before the long part.
 
   (entries, catalog_damage) = view.catalog.salvage(view.file)
   if not skip_damaged and catalog_damage is some(damage) { fail damage }
 
-  // Damage is found first, so that no page of a dossier that's left out ever reaches the copy.
-  var sound = List<(Text, Blob)>()
-  var left_out = DamagedDossiers { items: [], is_catalog_damaged: catalog_damage is not none }
-  for (item, dossier) in entries {
-    if audit.find_damage(view.file, dossier) is none {
-      sound.push((item, dossier))
-    } else {
-      left_out.items.push(item)
-    }
-  }
-
-  if not skip_damaged and not left_out.items.is_empty() { fail left_out }
-
   mode = mode_of_copy(file_details.metadata_of(view.file).mode)
-  pages = draft.save_new(to, mode, (take file) => fill(file, view.file, sound))
-  Report { dossiers: sound.size, pages, left_out }
+  var left_out = DamagedDossiers { items: Map(), is_catalog_damaged: catalog_damage is not none }
+  loop {
+    // Flaws are found first, so that no page of a dossier that's left out ever reaches the copy.
+    var sound = List<(Text, Blob)>()
+    for (item, dossier) in entries {
+      if left_out.items.has(item) { continue }
+      match audit.find_flaw(view.file, dossier) {
+        none => sound.push((item, dossier))
+        some(flaw) => left_out.items[item] = flaw
+      }
+    }
+
+    if not skip_damaged and not left_out.items.is_empty() { fail left_out }
+
+    pages = draft.save_new(
+      to,
+      mode,
+      (take file) => fill(file, view.file, sound),
+    ) catch LateFlaw(late) {
+      left_out.items[late.item] = late.flaw
+      continue
+    }
+
+    return Report { dossiers: sound.size, pages, left_out }
+  }
 }
+
+// A weak sector can fail once its dossier has been found sound. The copy then has to start again.
+data LateFlaw { item: Text, flaw: audit.Flaw }
 
 fn fill(take file: io.File, source: io.File, entries: [(Text, Blob)]) -> PageCounts {
   var writer = Store.in_empty_file(file)
-  for (item, dossier) in entries { writer.copy_in(item, source, dossier) }
+  for (item, dossier) in entries {
+    writer.copy_in(item, source, dossier) catch e {
+      match e {
+        SourceDamaged(_) => fail LateFlaw { item, flaw: :damaged }
+        Unreadable(_) => fail LateFlaw { item, flaw: :unreadable }
+        else => fail e
+      }
+    }
+  }
+
   writer.commit()
 
   view = writer.view()

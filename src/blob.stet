@@ -6,7 +6,7 @@
 import bitset { BitSet }
 import io
 import ./index { Levels, Offset, Tree, capacity }
-import ./page { Damaged, Link, page_size }
+import ./page { Damaged, Link, Unreadable, page_size }
 import ./page_contents { Pages }
 import ./pager { Pager }
 
@@ -299,7 +299,7 @@ pub fn Blob.has_anything_past_end(self, file: io.File) -> Bool {
 pub fn Blob.each_page<E>(
   self,
   file: io.File,
-  visit: fn(Link, Levels) fails E | Damaged | io.Error,
+  visit: fn(Link, Levels) fails E | Damaged | Unreadable | io.Error,
 ) {
   @first().each_page(file, visit)
   @overflow().each_page(file, visit)

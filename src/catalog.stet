@@ -4,7 +4,7 @@ import bytes { Bytes }
 import io
 import xxh
 import ./blob { Blob }
-import ./page { Damaged }
+import ./page { Damaged, Unreadable }
 import ./pager { Pager }
 
 pub type Item = Text where is_item_name(it), "has to be printable, and not empty"
@@ -33,7 +33,7 @@ fn bucket_of(name: Str) -> u8 { u8.wrap(xxh.xxh64(name)) }
 pub fn Catalog.load(file: io.File, blob: Blob) -> Catalog {
   if blob.size == 0 { return Catalog { blob, directory: Directory {} } }
 
-  directory = bytes.try_decode<Directory>(blob.read_all(file)) else fail unreadable()
+  directory = bytes.try_decode<Directory>(blob.read_all(file)) else fail malformed()
   Catalog { blob, directory }
 }
 
@@ -58,7 +58,13 @@ pub fn Catalog.salvage(self, file: io.File) -> (List<(Text, Blob)>, Damaged?) {
 
   var found = List<(Text, Blob)>(), first_damage: Damaged? = none
   for number in u8(0)..=u8.max_value() {
-    @add_entries(file, number, edit found) catch Damaged(damage) {
+    @add_entries(file, number, edit found) catch e {
+      damage = match e {
+        Damaged(damage) => damage
+        Unreadable(bad_page) => bad_page.as_damage()
+        else => fail e
+      }
+
       first_damage = first_damage else damage
     }
   }
@@ -111,7 +117,7 @@ fn Catalog.change_bucket(edit self, file: io.File, item: Item, change: fn(edit B
 
 fn Catalog.load_bucket(self, file: io.File, number: u8) -> Bucket {
   saved = @directory.buckets.get(number) else return Bucket {}
-  bytes.try_decode<Bucket>(saved.read_all(file)) else fail unreadable()
+  bytes.try_decode<Bucket>(saved.read_all(file)) else fail malformed()
 }
 
-fn unreadable() -> Damaged { Damaged { problem: "its catalog can't be read" } }
+fn malformed() -> Damaged { Damaged { problem: "its catalog can't be read" } }

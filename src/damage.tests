@@ -85,10 +85,11 @@ fn expect_check_to_name_damaged(dossiers: Map<Text, Known>) {
   if items.is_empty() {
     expect audit.check_store("store").dossiers == dossiers.size
   } else {
+    damaged = Map.of(items, item => (item, audit.Flaw.damaged))
     expect audit.check_store("store") fails audit.DamagedDossiers {
-      items,
+      items: damaged,
       is_catalog_damaged: false,
-      page_map: none,
+      other_failure: none,
     }
   }
 }

@@ -4,7 +4,7 @@ part proofs/index
 
 import bitset { BitSet }
 import io
-import ./page { Damaged, Link, PageNumber, page_size }
+import ./page { Damaged, Link, PageNumber, Unreadable, page_size }
 import ./page_contents { Pages }
 import ./pager { Pager }
 
@@ -456,8 +456,11 @@ pub fn Tree.remove_level(self, edit pager: Pager) -> Tree {
 }
 
 // Visits each page as the link to it and its level, which is 0 for a data page.
-pub fn Tree.each_page<E>(self, file: io.File, visit: fn(Link, Levels) fails E | Damaged | io.Error)
-    fails E | Damaged | io.Error {
+pub fn Tree.each_page<E>(
+  self,
+  file: io.File,
+  visit: fn(Link, Levels) fails E | Damaged | Unreadable | io.Error,
+) fails E | Damaged | Unreadable | io.Error {
   root = @root else return
   visit(root, @levels)
   if @levels == 0 { return }

@@ -23,6 +23,15 @@ pub Damaged is Shown {
   fn text(self) -> Text { "the store is damaged: {@problem}" }
 }
 
+// The disk gave an I/O error for this page. That isn't damage, since the page may read again.
+pub data Unreadable { number: PageNumber, cause: io.Error }
+
+pub Unreadable is Shown {
+  fn text(self) -> Text { "{@cause}" }
+}
+
+pub fn Unreadable.as_damage(self) -> Damaged { Damaged { problem: "page {@number} can't be read" } }
+
 pub fn Link.to(number: PageNumber, contents: [u8]) -> Link {
   Link { number, checksum: xxh.xxh64(contents) }
 }
@@ -34,8 +43,12 @@ pub fn load(file: io.File, link: Link) -> List<u8> {
 
   claim before io.File.read_exact(_, at, _) { at == link.number * page_size }
 
-  contents = file.read_exact(link.number * page_size, page_size)
-    else fail Damaged { problem: "page {link.number} is past the end of the file" }
+  found = file.read_exact(link.number * page_size, page_size) catch cause {
+    if cause.reason is :other { fail Unreadable { number: link.number, cause } }
+    fail cause
+  }
+
+  contents = found else fail Damaged { problem: "page {link.number} is past the end of the file" }
   if xxh.xxh64(contents) != link.checksum {
     fail Damaged { problem: "page {link.number} doesn't match its checksum" }
   }

@@ -76,7 +76,11 @@ test "whichever pages are damaged or unreadable, a backup has all the rest, and 
     percent = [4, 10, 30][rng.below(3)]
     for number in header_pages..make_museum() {
       if rng.below(100) >= percent { continue }
-      if rng.below(2) == 0 { damage_page("museum", number) } else { make_unreadable("museum", number) }
+      if rng.below(2) == 0 {
+        damage_page("museum", number)
+      } else {
+        make_unreadable("museum", number)
+      }
     }
 
     expect_backup_of_what_can_be_read()

@@ -338,7 +338,7 @@ pub fn Store.copy_in(edit self, item: Item, source: io.File, original: Blob) {
     @pager.roll_back()  // Otherwise a dossier that's too large would leave the disk full.
     match e {
       Damaged(damage) => fail SourceDamaged { damage }
-      io.Error(failure) => fail failure
+      else => fail e
     }
   }
 

@@ -1,7 +1,7 @@
 import bitset { BitSet }
 import system { FakeDisk }
 import ./audit
-import ./page { Link, header_pages, page_size }
+import ./page { Link, Unreadable, header_pages, page_size }
 
 with Fs, Disk, FileInfo, FileControl = FakeDisk.new()
 
@@ -213,7 +213,11 @@ test "a commit is all there or all gone, wherever it fails, when the page map ha
   }
 
   var is_done = true
-  store.commit() catch io.Error(_) { is_done = false }
+  store.commit() catch e {
+    expect e is io.Error(_) or (is_power_cut and e is Unreadable(_))
+    is_done = false
+  }
+
   _ = take store
   Fs.failing_changes = []
   if is_power_cut { Disk.restart(each(0, 1, 2 + after_changes)) }

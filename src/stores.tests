@@ -1,6 +1,6 @@
 // Helpers for the tests that run the real main on more than one store.
-import server/scenarios { CommandResult, read_file_bytes, run_command, write_file }
 import system { Disk, FileId, FsError, OpenFile }
+import server/scenarios { CommandResult, read_file_bytes, run_command, write_file }
 import ./main
 import ./page { page_size }
 
@@ -27,8 +27,8 @@ pub fn damage_page(name: Str, number: Int) {
 
 const bad_sector = "BAD SECTOR"
 
-// Gives an I/O error for each page that `make_unreadable` has marked. It can also fail a single read
-// of one page of the first file that's read, after it has let some others through.
+// Gives an I/O error for each page that `make_unreadable` has marked. It can also fail a single
+// read of one page of the first file that's read, after it has let some others through.
 pub type FailingDisk {
   pub weak_page: Int? = none,
   pub good_reads: Int = 0,
