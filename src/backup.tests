@@ -239,6 +239,17 @@ test "a backup that fails leaves no partial file, unless the disk refuses to rem
   })
 }
 
+test "whatever fails, a backup that leaves a copy says what that lacks" with scenarios {
+  (number, line) = each((2, "the dossier for urn is damaged"), (8, "dossiers may be missing"))
+  with_museum(() => {
+    damage_page("museum", number)
+    main_host().edit_disk(disk => disk.failing_changes = [each(0..=20)])
+    outcome = run_command("{back_up} --skip-damaged")
+    expect outcome.exit_code == 1
+    if file_names().has("monday") { expect outcome.stderr.contains(line) }
+  })
+}
+
 test "what a killed backup leaves doesn't stop the next, which removes it" with scenarios {
   with_museum(() => {
     names = file_names()
