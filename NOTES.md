@@ -90,6 +90,7 @@
   the store's mode, less the umask. Its owner can always write to it.
 - A backup that fails leaves no partial file, unless the disk refuses to remove it, and then it says
   so. If it fails after the copy has its name, as when the folder's sync fails, the whole copy stays.
+  So one that fails as it writes still says what it was leaving out, before the failure's own line.
 - `restore` refuses an item that has a dossier, unless it's given `--replace`, which also works if
   there's none. It's a reader of the backup just while it runs, and fails at once if a writer has
   that open. Whatever is wrong with the backup, the message names it.

@@ -32,6 +32,10 @@ pub data DamagedDossiers {
   other_failure: Text? = none,
 }
 
+pub fn DamagedDossiers.is_empty(self) -> Bool {
+  @items.is_empty() and not @is_catalog_damaged and @other_failure is none
+}
+
 // One line for each dossier, in order of name, and then one for each other thing that's wrong.
 pub fn DamagedDossiers.lines(self) -> List<Text> {
   var lines = @items.keys()

@@ -10,10 +10,6 @@ import ./store { Reader, SourceDamaged, Store }
 
 pub data Report { dossiers: Int, pages: PageCounts, left_out: DamagedDossiers }
 
-pub fn Report.is_complete(self) -> Bool {
-  @left_out.items.is_empty() and not @left_out.is_catalog_damaged
-}
-
 pub fn make(from: Path, to: Path, skip_damaged: Bool) -> Report {
   reader = Reader.open(from, forever) catch Unreadable(bad_page) { fail bad_page.as_damage() }
   view = reader.view()
@@ -22,32 +18,52 @@ pub fn make(from: Path, to: Path, skip_damaged: Bool) -> Report {
   (entries, catalog_damage) = view.catalog.salvage(view.file)
   if not skip_damaged and catalog_damage is some(damage) { fail damage }
 
-  mode = mode_of_copy(file_details.metadata_of(view.file).mode)
   var left_out = DamagedDossiers { items: Map(), is_catalog_damaged: catalog_damage is not none }
   loop {
     // Flaws are found first, so that no page of a dossier that's left out ever reaches the copy.
-    var sound = List<(Text, Blob)>()
-    for (item, dossier) in entries {
-      if left_out.items.has(item) { continue }
-      match audit.find_flaw(view.file, dossier) {
-        none => sound.push((item, dossier))
-        some(flaw) => left_out.items[item] = flaw
+    sound = sift(view.file, entries, edit left_out.items)
+    if not skip_damaged and not left_out.is_empty() { fail left_out }
+
+    pages = save_copy(view.file, sound, to) catch e {
+      match e {
+        LateFlaw(late) => {
+          left_out.items[late.item] = late.flaw
+          continue
+        }
+
+        // The copy may have its name by now, so what it lacks still has to be told.
+        else => {
+          if left_out.is_empty() { fail e }
+          fail DamagedDossiers { ..left_out, other_failure: "{e}" }
+        }
       }
-    }
-
-    if not skip_damaged and not left_out.items.is_empty() { fail left_out }
-
-    pages = draft.save_new(
-      to,
-      mode,
-      (take file) => fill(file, view.file, sound),
-    ) catch LateFlaw(late) {
-      left_out.items[late.item] = late.flaw
-      continue
     }
 
     return Report { dossiers: sound.size, pages, left_out }
   }
+}
+
+// Returns the entries whose dossiers are sound, and adds the others to `flawed`.
+fn sift(
+  file: io.File,
+  entries: [(Text, Blob)],
+  edit flawed: Map<Text, audit.Flaw>,
+) -> List<(Text, Blob)> {
+  var sound = List<(Text, Blob)>()
+  for (item, dossier) in entries {
+    if flawed.has(item) { continue }
+    match audit.find_flaw(file, dossier) {
+      none => sound.push((item, dossier))
+      some(flaw) => flawed[item] = flaw
+    }
+  }
+
+  sound
+}
+
+fn save_copy(source: io.File, entries: [(Text, Blob)], to: Path) -> PageCounts {
+  mode = mode_of_copy(file_details.metadata_of(source).mode)
+  draft.save_new(to, mode, (take file) => fill(file, source, entries))
 }
 
 // A weak sector can fail once its dossier has been found sound. The copy then has to start again.

@@ -119,7 +119,7 @@ fn run(request: Command<cli.File>, paths: Paths) -> u8 {
       report = backup.make(paths.store, destination.to.path(), destination.skip_damaged)
       name_damaged(report.left_out)
       io.write_stdout(command.describe_backup(report))
-      if not report.is_complete() { return 1 }
+      if not report.left_out.is_empty() { return 1 }
     }
   }
 
