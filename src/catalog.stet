@@ -24,7 +24,10 @@ pub type Catalog {
   pub readonly blob: Blob,  // where the directory is saved
   directory: Directory,
   unsaved: Map<u8, Bucket> = Map(),  // the buckets that have changed
+  kept: Map<u8, Bucket> = Map(),     // others that are in memory, just as they're saved
 }
+  // So a save or a rollback leaves no kept bucket out of date.
+  claim every number: u8 { not (@kept.has(number) and @unsaved.has(number)) }
 
 // This is part of the file's format.
 fn bucket_of(name: Str) -> u8 { u8.wrap(xxh.xxh64(name)) }
@@ -40,7 +43,17 @@ pub fn Catalog.load(file: io.File, blob: Blob) -> Catalog {
 pub fn Catalog.find(self, file: io.File, item: Item) -> Blob? {
   number = bucket_of(item)
   if @unsaved.get(number) is some(bucket) { return bucket.dossiers.get(item) }
+  if @kept.get(number) is some(bucket) { return bucket.dossiers.get(item) }
   @load_bucket(file, number).dossiers.get(item)
+}
+
+// A bucket grows with the store, and `find` reads all of one that isn't in memory. So whoever may
+// look up many items calls this before each.
+pub fn Catalog.keep_bucket_of(edit self, file: io.File, item: Item) {
+  number = bucket_of(item)
+  if not @unsaved.has(number) and not @kept.has(number) {
+    @kept[number] = @load_bucket(file, number)
+  }
 }
 
 // Every item's name and dossier, in order of name.
@@ -111,7 +124,10 @@ pub fn Catalog.save(edit self, edit pager: Pager) {
 
 fn Catalog.change_bucket(edit self, file: io.File, item: Item, change: fn(edit Bucket)) {
   number = bucket_of(item)
-  if not @unsaved.has(number) { @unsaved[number] = @load_bucket(file, number) }
+  if not @unsaved.has(number) {
+    @unsaved[number] = @kept.swap_remove(number) else @load_bucket(file, number)
+  }
+
   change(edit @unsaved[number])
 }
 

@@ -11,6 +11,7 @@ import ./blob { levels_for }
 import ./catalog { Item }
 import ./index { Offset }
 import ./page { Damaged }
+import ./shelf { Shelf }
 import ./store { Moved, Reader, Refusal, SourceDamaged, Store, View }
 
 // A Place is a path that may be anywhere. Only the command line can name one, and not a session.
@@ -70,7 +71,12 @@ const chunk_size = 1 << 20
 
 // Runs a command on an open store, and doesn't commit. If it fails, some of it may be pending, so
 // the writer has to be dropped.
-pub fn perform<Place>(edit writer: Store, command: Command<Place>, paths: Paths) {
+pub fn perform<Place>(
+  edit writer: Store,
+  edit shelf: Shelf,
+  command: Command<Place>,
+  paths: Paths,
+) {
   claim Store.commit never called
   claim never uses io.Reader.fill except [write_file]
 
@@ -87,12 +93,16 @@ pub fn perform<Place>(edit writer: Store, command: Command<Place>, paths: Paths)
       writer.rename(item, new, renaming.replace)
       refuse_if_cut_short(writer)
     }
-    :restore(item, restoration) => restore(edit writer, item, restoration, paths)
+    :restore(item, restoration) => restore(edit writer, edit shelf, item, restoration, paths)
     :read(item, offset, length, encoding) => {
+      writer.keep_bucket_of(item)
       print_contents(writer.view(), item, offset, length, encoding)
     }
     :list => io.write_stdout(listing(writer.view()))
-    :stat(item) => io.write_stdout(statistics(writer.view(), item))
+    :stat(item) => {
+      writer.keep_bucket_of(item)
+      io.write_stdout(statistics(writer.view(), item))
+    }
     :init | :check | :backup(_) | :session =>
       fail error.other("that command can't run in a session")
   }
@@ -176,7 +186,13 @@ fn write_file(edit writer: Store, item: Item, offset: Offset, path: Path) {
 }
 
 // If this fails, a deletion may be pending, so the writer has to be dropped with no commit.
-fn restore(edit writer: Store, item: Item, restoration: Restoration, paths: Paths) {
+fn restore(
+  edit writer: Store,
+  edit shelf: Shelf,
+  item: Item,
+  restoration: Restoration,
+  paths: Paths,
+) {
   name = restoration.from
   path = source_path("--from", name, paths)
 
@@ -197,7 +213,7 @@ fn restore(edit writer: Store, item: Item, restoration: Restoration, paths: Path
     }
   }
 
-  original = backup.view().dossier(item) catch e { fail BadBackup { name, problem: "{e}" } }
+  original = shelf.dossier(backup.view(), item) catch e { fail BadBackup { name, problem: "{e}" } }
   if has_dossier { writer.delete(item) }
   refuse_if_cut_short(writer)
   writer.copy_in(item, backup.view().file, original) catch SourceDamaged(found) {

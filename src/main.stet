@@ -11,6 +11,7 @@ import ./header
 import ./page_contents { Pages }
 import ./pager { Pager }
 import ./session
+import ./shelf { Shelf }
 import ./store { Store }
 
 // Nothing changes the file's contents except through the functions whose claims protect a commit.
@@ -99,8 +100,8 @@ fn run(request: Command<cli.File>, paths: Paths) -> u8 {
         | :delete(..)
         | :rename(..)
         | :restore(..) => {
-      var writer = Store.open(paths.store)
-      command.perform(edit writer, request, paths)
+      var writer = Store.open(paths.store), shelf = Shelf.new()
+      command.perform(edit writer, edit shelf, request, paths)
       command.commit(edit writer, paths)
     }
     :read(item, offset, length, encoding) => {

@@ -6,6 +6,7 @@ import system { FakeDisk }
 import ./audit
 import ./backup
 import ./command { Command, Paths, Restoration }
+import ./shelf { Shelf }
 import ./store { Refusal, Store, View }
 
 with Fs, Disk, FileInfo, FileControl = FakeDisk.new()
@@ -155,6 +156,7 @@ type Model {
   committed: Map<Text, Dossier> = Map(),
   pending: Map<Text, Dossier> = Map(),
   backups: Map<Text, Map<Text, Dossier>> = Map(),  // by the file's name
+  shelf: Shelf = Shelf.new(),                      // the engine's own, kept from step to step
 }
 
 fn create_if_missing(edit writer: Store, edit model: Model, name: Str) {
@@ -250,13 +252,13 @@ fn restore(edit writer: Store, edit model: Model, item: Str, restoration: Restor
   request: Command<Text> = :restore(item, restoration)
   paths = Paths { store: "store", files: "." }
   if model.pending.has(item) and not restoration.replace {
-    expect command.perform(edit writer, request, paths) fails Refusal.exists(item)
+    expect command.perform(edit writer, edit model.shelf, request, paths) fails Refusal.exists(item)
   } else if model.backups[restoration.from].get(item) is some(original) {
-    command.perform(edit writer, request, paths)
+    command.perform(edit writer, edit model.shelf, request, paths)
     model.pending[item] = original
   } else {
     var message = ""
-    command.perform(edit writer, request, paths) catch e { message = "{e}" }
+    command.perform(edit writer, edit model.shelf, request, paths) catch e { message = "{e}" }
     expect message == "can't restore from {restoration.from}: there's no dossier for {item}"
   }
 }
@@ -284,6 +286,13 @@ fn check_history(steps: [Step]) {
   for serial, step in steps + [:commit, :kill] {
     writer = take_step(writer, edit model, step, serial)
     expect agrees(writer.view(), model.pending)
+
+    // A session's reads leave buckets in memory, which later steps mustn't put out of date.
+    for item in Name.all[..serial % (Name.all.size + 1)] {
+      writer.keep_bucket_of(item.name)
+      view = writer.view()
+      expect view.catalog.find(view.file, item.name)?.size == model.pending.get(item.name)?.size
+    }
   }
 
   // Whatever came after it, each backup has just the commit that it was made from.

@@ -1,6 +1,9 @@
 // These tests run the real main, and restore dossiers from one store to another.
+import file_details
+import io
 import server/scenarios {
-  becomes_true, check_all_or_nothing, check_concurrent, run_command, start_command, write_file,
+  becomes_true, check_all_or_nothing, check_concurrent, main_host, run_command, start_command,
+  write_file,
 }
 import ./main
 import ./page { page_size }
@@ -146,6 +149,54 @@ test "a restore never waits for the backup's writer, and holds the backup only w
       == refused("can't restore from monday: it's busy, as a writer has it open")
     expect output("museum read urn 0 6") == "Medici"
     session.signal(:kill)
+  })
+}
+
+type Alteration =
+  | written
+  | deleted
+  | replaced
+  | copied_over
+  | copied_over_in_same_tick
+  | catalog_damaged
+
+fn alter_monday(alteration: Alteration) {
+  match alteration {
+    :written => expect output("monday write urn 0 --text Este") == ""
+    :deleted => expect output("monday delete urn") == ""
+    :replaced => main_host().run_function(() => io.rename("friday", "monday"))
+    :copied_over | :copied_over_in_same_tick => main_host().run_function(() => {
+      file = io.open_to_write("monday")
+      modified = file.stat().modified
+      file.write_at(0, io.read("friday"))
+      if alteration is :copied_over_in_same_tick {
+        file_details.set_metadata(file, modified: modified)
+      }
+    })
+    :catalog_damaged => main_host()
+      .run_function(() => { io.open_to_write("monday").write_at(8 * page_size, "damage") })
+  }
+}
+
+test "each restore in a session takes the backup as it is by then" with scenarios {
+  alteration = each(Alteration.all)
+  lines = "restore urn --from monday --replace\nread urn 0 4\n"
+  with_two_stores(() => {
+    make_store("friday", "Este")
+    session = start_command("museum session")
+    session.type_text(lines + each("", "commit\n", "rollback\n"))
+    expect becomes_true(1s, () => session.stdout().starts_with("Duke"))
+
+    alter_monday(alteration)
+    session.type_text("{lines}commit\n")
+    session.close_input()
+    if alteration is :deleted | :catalog_damaged {
+      expect session.wait_for_exit(1m) == 1
+      expect session.stderr()
+        .ends_with(run_command("museum restore urn --from monday --replace").stderr)
+    } else {
+      expect session.wait_for_exit(1m) == 0 and session.stdout().ends_with("Estecommitted\n")
+    }
   })
 }
 

@@ -5,6 +5,7 @@ import io
 import shlex
 import system
 import ./command { Command, Paths }
+import ./shelf { Shelf }
 import ./store { Store }
 
 // The first line that fails ends the session. Going on would let a later `commit` save only some of
@@ -20,13 +21,13 @@ pub fn run(paths: Paths) {
   var input = io.stdin()
   _ = input.fill(1)
 
-  var writer = Store.open(paths.store), line_number = 0
+  var writer = Store.open(paths.store), shelf = Shelf.new(), line_number = 0
   while input.read_line() is some(line) {
     line_number += 1
     {
       match parse(line) {
         :blank => {}
-        :perform(request) => command.perform(edit writer, request, paths)
+        :perform(request) => command.perform(edit writer, edit shelf, request, paths)
         :rollback => writer.roll_back()
         :commit => {
           command.commit(edit writer, paths)

@@ -215,6 +215,9 @@ pub fn Store.view(self) -> View {
   View { file: @pager.file, catalog: @catalog, page_map: @page_map.blob }
 }
 
+// Makes this item and its neighbors in the catalog quick for later views to find.
+pub fn Store.keep_bucket_of(edit self, item: Item) { @catalog.keep_bucket_of(@pager.file, item) }
+
 // Whether the writer's file is this one, whatever it's called by now.
 pub fn Store.is_file(self, other: io.Stat) -> Bool { @pager.file.stat().is_same_file(other) }
 
