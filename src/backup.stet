@@ -11,7 +11,7 @@ import ./store { Reader, SourceDamaged, Store }
 pub data Report { dossiers: Int, pages: PageCounts, left_out: DamagedDossiers }
 
 pub fn make(from: Path, to: Path, skip_damaged: Bool) -> Report {
-  reader = Reader.open(from, forever) catch Unreadable(bad_page) { fail bad_page.as_damage() }
+  reader = Reader.open(from) catch Unreadable(bad_page) { fail bad_page.as_damage() }
   view = reader.view()
   if io.exists(to) { fail io.error(to, :exists) }  // This is only to fail before the long part.
 

@@ -12,7 +12,7 @@ import ./catalog { Item }
 import ./index { Offset }
 import ./page { Damaged }
 import ./shelf { Shelf }
-import ./store { Moved, Reader, Refusal, SourceDamaged, Store, View }
+import ./store { LastCommit, Moved, Refusal, SourceDamaged, Store, View }
 
 // A Place is a path that may be anywhere. Only the command line can name one, and not a session.
 pub type Command<Place> =
@@ -205,7 +205,7 @@ fn restore(
   if has_dossier and not restoration.replace { fail Refusal.exists(item) }
 
   // If this waited, two stores that were restoring from each other would both wait for ever.
-  backup = Reader.open(path, 0s) catch e {
+  backup = LastCommit.open(path, 0s) catch e {
     is_busy = e is io.Error { reason: :busy, .. }
     fail BadBackup {
       name,
@@ -213,10 +213,10 @@ fn restore(
     }
   }
 
-  original = shelf.dossier(backup.view(), item) catch e { fail BadBackup { name, problem: "{e}" } }
+  original = shelf.dossier(backup, item) catch e { fail BadBackup { name, problem: "{e}" } }
   if has_dossier { writer.delete(item) }
   refuse_if_cut_short(writer)
-  writer.copy_in(item, backup.view().file, original) catch SourceDamaged(found) {
+  writer.copy_in(item, backup.file, original) catch SourceDamaged(found) {
     fail BadBackup { name, problem: "{found}" }
   }
 }

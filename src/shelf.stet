@@ -3,7 +3,7 @@
 import io
 import ./blob { Blob }
 import ./catalog { Catalog, Item }
-import ./store { View }
+import ./store { LastCommit, Refusal }
 
 pub type Shelf { by_file: Map<(Int, Int), Known> }  // by device and inode
 
@@ -12,22 +12,23 @@ data Known { stat: io.Stat, catalog: Catalog }
 pub fn Shelf.new() -> Shelf { Shelf { by_file: Map() } }
 
 // Finds an item's dossier in a backup that has just been opened.
-pub fn Shelf.dossier(edit self, backup: View, item: Item) -> Blob {
+pub fn Shelf.dossier(edit self, backup: LastCommit, item: Item) -> Blob {
   // The catalog that's searched is the one that the backup has now. Its blob has the checksums that
   // lead to all of it, so that's enough, even if the file's time didn't change.
   claim before Catalog.find(searched, _, sought) {
-    searched.blob == backup.catalog.blob and sought == item
+    searched.blob == backup.catalog and sought == item
   }
 
   // A file that has changed in any other way may have been damaged, so it's read again too.
   stat = backup.file.stat()
   key = (stat.device, stat.inode)
-  is_current = @by_file.get(key) is some(known)
-    and known.catalog.blob == backup.catalog.blob
-    and known.stat == stat
-  if not is_current { @by_file[key] = Known { stat, catalog: backup.catalog } }
+  is_current =
+    @by_file.get(key) is some(known) and known.catalog.blob == backup.catalog and known.stat == stat
+  if not is_current {
+    @by_file[key] = Known { stat, catalog: Catalog.load(backup.file, backup.catalog) }
+  }
 
   edit catalog = @by_file[key].catalog
   catalog.keep_bucket_of(backup.file, item)
-  View { ..backup, catalog }.dossier(item)
+  catalog.find(backup.file, item) else fail Refusal.missing(item)
 }

@@ -62,11 +62,11 @@ pub fn initialize(path: Path) { header.create_file(path, bytes.encode(CommitReco
 // What can be read: the last commit, with a writer's own changes since.
 pub data View { file: read io.File, catalog: read Catalog, page_map: Blob }
 
-// Reads the last commit, and never writes to the file. Writers wait until it's dropped.
-pub type Reader { file: io.File, catalog: Catalog, page_map: Blob }
+// A store's last commit, of which only the header has been read. Writers wait until it's dropped.
+pub data LastCommit { file: io.File, catalog: Blob, page_map: Blob }
 
 // Fails with `busy` if a writer still has the store after `wait`.
-pub fn Reader.open(path: Path, wait: Duration) -> Reader {
+pub fn LastCommit.open(path: Path, wait: Duration) -> LastCommit {
   claim before io.File.sync(_) { io.File.lock returned _ }
   claim before header.last_record(_) { io.File.lock returned _ }
 
@@ -78,15 +78,24 @@ pub fn Reader.open(path: Path, wait: Duration) -> Reader {
   file.sync() catch io.Error { reason: :read_only | :invalid | :unsupported, .. } {}
 
   record = CommitRecord.decode(header.last_record(file))
-  catalog = Catalog.load(file, record.catalog)
-  Reader { file, catalog, page_map: record.page_map }
+  LastCommit { file, catalog: record.catalog, page_map: record.page_map }
+}
+
+// Reads the last commit, and never writes to the file. Writers wait until it's dropped.
+pub type Reader { file: io.File, catalog: Catalog, page_map: Blob }
+
+// Waits for its turn.
+pub fn Reader.open(path: Path) -> Reader {
+  LastCommit { file, catalog: saved, page_map } = LastCommit.open(path, forever)
+  catalog = Catalog.load(file, saved)
+  Reader { file, catalog, page_map }
 }
 
 pub fn Reader.view(self) -> View { View { file: @file, catalog: @catalog, page_map: @page_map } }
 
 // Waits for its turn, and is a reader while `look` runs.
 pub fn inspect<T: Owned, E>(path: Path, look: fn(View) -> T fails E) -> T {
-  reader = Reader.open(path, forever)
+  reader = Reader.open(path)
   look(reader.view())
 }
 
