@@ -2,8 +2,8 @@
 import file_details
 import io
 import server/scenarios {
-  becomes_true, check_all_or_nothing, check_concurrent, main_host, run_command, start_command,
-  write_file,
+  CommandResult, becomes_true, check_all_or_nothing, check_concurrent, main_host, run_command,
+  start_command, write_file,
 }
 import ./main
 import ./page { page_size }
@@ -149,6 +149,61 @@ test "a restore never waits for the backup's writer, and holds the backup only w
       == refused("can't restore from monday: it's busy, as a writer has it open")
     expect output("museum read urn 0 6") == "Medici"
     session.signal(:kill)
+  })
+}
+
+test "a session reads its own changes, and restores from two backups in turn" with scenarios {
+  scenarios.run(main.main, autostart: false, () => {
+    entry = "create urn\nwrite urn 0 --text Duke\ncreate vase\nwrite vase 0 --text Alba\ncommit\n"
+    expect output("s init") + output("s session", entry) == "committed\n"
+    expect output("s backup --to monday.store --skip-damaged")
+      == "copied dossiers=2 data_pages=2 index_pages=0\n"
+
+    changes = """
+      read urn
+      write urn 0 --text Este
+      read urn
+      rollback
+      read urn
+      write urn 0 --text Medici
+      commit
+      read urn
+      read vase
+      delete vase
+      commit
+      list
+      read vase
+      """
+    expect run_command("s session", input: changes) == CommandResult {
+      ..refused("the session stopped at line 13\ndossiers: there's no dossier for vase"),
+      stdout: "DukeEsteDukecommitted\nMediciAlbacommitted\n6 urn\n",
+    }
+
+    expect output("s backup --to friday.store") == "copied dossiers=1 data_pages=1 index_pages=0\n"
+    restores = """
+      restore urn --from monday.store --replace
+      read urn
+      restore urn --from friday.store --replace
+      read urn
+      restore vase --from monday.store
+      commit
+      list
+      restore vase --from friday.store --replace
+      """
+    problem = "can't restore from friday.store: there's no dossier for vase"
+    expect run_command("s session", input: restores) == CommandResult {
+      ..refused("the session stopped at line 8\ndossiers: {problem}"),
+      stdout: "DukeMedicicommitted\n6 urn\n4 vase\n",
+    }
+
+    expect run_command("s session", input: "read vase\nwrite urn 0 --file ./s\ncommit\n")
+      == CommandResult {
+        ..refused("the session stopped at line 2\ndossiers: --file is the store itself"),
+        stdout: "Alba",
+      }
+
+    expect run_command("s rename urn urn --replace")
+      == refused("the dossier for urn can't replace itself")
   })
 }
 
