@@ -1,8 +1,7 @@
 # Notes
 
 ## Open questions
-- What should `rename ITEM ITEM --replace` do? Read literally, it would first delete the very dossier
-  that it's to rename. For now it's refused, and changes nothing. It could succeed and do nothing.
+None.
 
 ## Rules that must always hold
 1. Once I'm told that a commit is done, it's all there, whenever the program is killed or the power
@@ -87,13 +86,17 @@
   with 1 and makes no copy. With `--skip-damaged` it copies the others, even if there are none, and
   still exits with 1.
 - Only whoever made a backup can read it, unless the store's mode lets everyone read. Then it has
-  the store's mode, less the umask. Its owner can always write to it.
+  the store's mode, with its owner's right to write added. A umask may take away any of those rights,
+  even that one.
 - A backup that fails leaves no partial file, unless the disk refuses to remove it, and then it says
   so. If it fails after the copy has its name, as when the folder's sync fails, the whole copy stays.
   So one that fails as it writes still says what it was leaving out, before the failure's own line.
 - `restore` refuses an item that has a dossier, unless it's given `--replace`, which also works if
   there's none. It's a reader of the backup just while it runs, and fails at once if a writer has
   that open. Whatever is wrong with the backup, the message names it.
+- Each `restore` in a session takes the backup as it is at that moment.
+- In a backup, or a session of reads or restores, a dossier takes about as long in a store of a
+  million as in a small one.
 - `rename` refuses to give a dossier the name that it has, with or without `--replace`.
 - `rename` reads none of the dossier's pages, so a damaged one can be renamed, and stays damaged. Only
   replacing a dossier whose index is damaged reads the other indexes, as `delete` does.
