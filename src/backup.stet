@@ -4,6 +4,7 @@ import file_details
 import io
 import ./audit { DamagedDossiers, PageCounts }
 import ./blob { Blob }
+import ./catalog { Catalog }
 import ./draft
 import ./page { Unreadable }
 import ./store { Reader, SourceDamaged, Store }
@@ -11,6 +12,16 @@ import ./store { Reader, SourceDamaged, Store }
 pub data Report { dossiers: Int, pages: PageCounts, left_out: DamagedDossiers }
 
 pub fn make(from: Path, to: Path, skip_damaged: Bool) -> Report {
+  // Each dossier that the catalog gave was passed on to be copied, or is reported as left out.
+  claim if succeeds {
+    last Catalog.salvage returned salvaged
+      and last save_copy(_, copied, _) returned _
+      and result.left_out.is_catalog_damaged == (salvaged.1 is not none)
+      and every entry in salvaged.0 { copied.has(entry) or result.left_out.items.has(entry.0) }
+  }
+
+  claim if succeeds and not skip_damaged { result.left_out.is_empty() }
+
   reader = Reader.open(from) catch Unreadable(bad_page) { fail bad_page.as_damage() }
   view = reader.view()
   if io.exists(to) { fail io.error(to, :exists) }  // This is only to fail before the long part.
@@ -49,8 +60,14 @@ fn sift(
   entries: [(Text, Blob)],
   edit flawed: Map<Text, audit.Flaw>,
 ) -> List<(Text, Blob)> {
+  claim if succeeds {
+    every entry in entries { result.has(entry) or flawed.has(entry.0) }
+  }
+
   var sound = List<(Text, Blob)>()
-  for (item, dossier) in entries {
+  for done, (item, dossier) in entries {
+    invariant every entry in entries[..done] { sound.has(entry) or flawed.has(entry.0) }
+
     if flawed.has(item) { continue }
     match audit.find_flaw(file, dossier) {
       none => sound.push((item, dossier))

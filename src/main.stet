@@ -36,8 +36,13 @@ claim never uses Pager.commit except [Store.commit]
 claim never uses header.recover except [Store.open]
 claim never uses Pager.new except [Store.open]
 
-// Every commit looks at the store's name first, apart from a backup's, whose file has none yet.
+// Every commit looks first at the name that its writer was opened by, apart from a backup's, whose
+// file has none yet.
 claim never uses Store.commit except [command.commit, backup.make]
+
+claim before command.commit(_, given) {
+  last Store.open(path) returned _ and identical(path, given.store)
+}
 
 // The only other writer is a backup's, whose file is the draft that was made for it.
 claim never uses Pager.in_empty_file except [Store.in_empty_file]
@@ -90,6 +95,14 @@ Options is cli.Cli {
 
 // Returns the exit code.
 fn run(request: Command<cli.File>, paths: Paths) -> u8 {
+  // A backup that left anything out says so, and exits with 1.
+  claim if succeeds {
+    after backup.make returned report {
+      (report.left_out.items.is_empty() and not report.left_out.is_catalog_damaged)
+        or (result == 1 and any name_damaged(named) returned _ { named == report.left_out })
+    }
+  }
+
   match request {
     :init => store.initialize(paths.store)
     :session => session.run(paths)
