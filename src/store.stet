@@ -69,6 +69,7 @@ pub data LastCommit { file: io.File, catalog: Blob, page_map: Blob }
 pub fn LastCommit.open(path: Path, wait: Duration) -> LastCommit {
   claim before io.File.sync(_) { io.File.lock returned _ }
   claim before header.last_record(_) { io.File.lock returned _ }
+  claim if succeeds { io.File.sync called }
 
   file = io.open(path)
   file.lock(wait, shared: true)
@@ -163,6 +164,7 @@ pub fn Store.open(path: Path) -> Store {
   // Pages are cut off or reused only under the lock, and once no older header leads to them.
   claim before header.recover(_) { io.File.lock(shared: false) returned _ }
   claim before Pager.new(_, _) { header.recover returned _ }
+  claim if succeeds { io.File.sync called }
 
   // The pages that count as committed are just those that the last commit's page map marks.
   claim before Pager.new(_, committed) {
