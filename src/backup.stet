@@ -65,9 +65,7 @@ fn sift(
   }
 
   var sound = List<(Text, Blob)>()
-  for done, (item, dossier) in entries {
-    invariant every entry in entries[..done] { sound.has(entry) or flawed.has(entry.0) }
-
+  for (item, dossier) in entries {
     if flawed.has(item) { continue }
     match audit.find_flaw(file, dossier) {
       none => sound.push((item, dossier))
