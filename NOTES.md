@@ -25,7 +25,8 @@ None.
 12. A restore gives me exactly the backup's dossier or changes nothing, and it never changes another
     dossier.
 13. A renamed dossier reads back exactly as it did before.
-14. After a kill or a power cut, a rename is all done or not done. One that's refused changes nothing.
+14. After a kill or a power cut, a rename is all done or not done. One that's refused changes
+    nothing.
 15. Starting a backup's file never writes over or cuts an existing store.
 16. A commit is never reported into a file that had lost the store's name before the commit began.
 17. A backup that left anything out says so, and exits with 1.
@@ -98,5 +99,5 @@ None.
 - In a backup, or a session of reads or restores, a dossier takes about as long in a store of a
   million as in a small one.
 - `rename` refuses to give a dossier the name that it has, with or without `--replace`.
-- `rename` reads none of the dossier's pages, so a damaged one can be renamed, and stays damaged. Only
-  replacing a dossier whose index is damaged reads the other indexes, as `delete` does.
+- `rename` reads none of the dossier's pages, so a damaged one can be renamed, and stays damaged.
+  Only replacing a dossier whose index is damaged reads the other indexes, as `delete` does.
