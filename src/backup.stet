@@ -36,18 +36,14 @@ pub fn make(from: Path, to: Path, skip_damaged: Bool) -> Report {
     if not skip_damaged and not left_out.is_empty() { fail left_out }
 
     pages = save_copy(view.file, sound, to) catch e {
-      match e {
-        LateFlaw(late) => {
-          left_out.items[late.item] = late.flaw
-          continue
-        }
-
-        // The copy may have its name by now, so what it lacks still has to be told.
-        else => {
-          if left_out.is_empty() { fail e }
-          fail DamagedDossiers { ..left_out, other_failure: "{e}" }
-        }
+      if e is LateFlaw(late) {
+        left_out.items[late.item] = late.flaw
+        continue
       }
+
+      // The copy may have its name by now, so what it lacks still has to be told.
+      if left_out.is_empty() { fail e }
+      fail DamagedDossiers { ..left_out, other_failure: "{e}" }
     }
 
     return Report { dossiers: sound.size, pages, left_out }
