@@ -5,34 +5,28 @@ None.
 
 ## Rules that must always hold
 1. Once I'm told that a commit is done, it's all there, whenever the program is killed or the power
-   fails.
-2. Changes that I didn't commit vanish completely. I never see part of a commit.
-3. A dossier reads back exactly what I wrote, and changing one never changes another.
+   fails. It's never reported into a file that had lost the store's name before the commit began.
+2. Changes that I didn't commit vanish completely, and one that's refused changes nothing. I never
+   see part of a commit, even of a rename, a restore or the deletion of a damaged dossier.
+3. A dossier reads back exactly what I wrote, even once it's renamed, and a restored one exactly as
+   the backup has it. Changing or restoring one never changes another.
 4. Holes and extensions read as zeros. What was deleted or cut off never comes back, in any dossier,
    unless I restore it from a backup. Nor does it come back through the store's own file, under any
    name.
 5. A page is never treated as free, or written over, while a committed dossier still reaches it.
+   That holds when a damaged dossier is deleted, even if the one that reaches it is damaged too.
 6. A hole takes no data pages, and freed pages are used again before the file grows.
 7. If a page that I need is damaged, I'm told so. I'm never given wrong bytes.
 8. If the disk loses any one write, I get the last commit that I was told of, or I'm told of damage.
    I'm never given an earlier commit.
-9. Deleting a damaged dossier never frees a page that another dossier still reaches, even another
-   damaged one, and a kill leaves the deletion all done or not done.
+9. Only `init` and `backup` make a store. Neither ever replaces, writes over or cuts a file that's
+   there, or even a broken link.
 10. Even in its raw bytes, a backup holds nothing that had been deleted, cut off, written over or
     left uncommitted, not even a deleted item's name.
 11. After a kill or a power cut, a backup is either absent or whole, and it's there if I was told
-    `copied`.
-12. A restore gives me exactly the backup's dossier or changes nothing, and it never changes another
-    dossier.
-13. A renamed dossier reads back exactly as it did before.
-14. After a kill or a power cut, a rename is all done or not done. One that's refused changes
-    nothing.
-15. Starting a backup's file never writes over or cuts an existing store.
-16. A commit is never reported into a file that had lost the store's name before the commit began.
-17. A backup that left anything out says so, and exits with 1.
+    `copied`. One that left anything out says so, and exits with 1.
 
 ## Other rules
-- Only `init` and `backup` make a store, and they never replace a file, or even a broken link.
 - An item's name is any printable text that isn't empty. Names are compared byte for byte.
 - A read stops at the dossier's end, so one that starts past it prints nothing.
 - Writing no bytes doesn't extend a dossier. `shorten` refuses to grow one, and `extend` to cut one.
@@ -49,8 +43,9 @@ None.
 - Whichever one of the two header copies holds an earlier commit, however old, every command goes by
   the other, with no error.
 - A commit that's killed or fails before it's reported may still have happened, as a whole. Any
-  command that reads the store then says for good whether it did, unless the disk failed a sync.
-  After that, only a writer settles it, and a session with no input will do.
+  command that reads the store then says for good whether it did, unless the disk failed a sync, or
+  the kill fell between the two header writes and the newer copy is then damaged. A writer settles
+  it even against those, and a session with no input will do.
 - A commit is refused unless STORE leads to the file that the command opened, even if nothing is
   pending. It may lead there through a link, or after being moved away and back.
 - A store has one writer or many readers at a time, and the others wait with no limit. A session is
