@@ -1,12 +1,12 @@
 import system { FakeDisk }
-import ./helpers { Damage, damage_page }
+import ./helpers/engine { Damage }
 import ./store { Store }
 
 with Fs, Disk, FileInfo, FileControl = FakeDisk.new()
 
 const scan = "scan".repeat(2000)
 
-fn make_store() {
+fn make_vase_and_free_pages() {
   store.initialize("store")
   var writer = Store.open("store")
   for item in ["deleted", "vase"] {
@@ -20,7 +20,7 @@ fn make_store() {
 }
 
 test "every page of the file is accounted for" {
-  make_store()
+  make_vase_and_free_pages()
   pages = PageCounts { data_pages: 2, index_pages: 1 }
   expect check_store("store") == Report { dossiers: 1, pages, bookkeeping_pages: 5, free_pages: 6 }
 }
@@ -52,7 +52,7 @@ fn finding() -> Finding {
 }
 
 test "damage to any page is reported, or else does no harm" {
-  make_store()
+  make_vase_and_free_pages()
   intact = io.read("store")
   var findings = List<Finding>()
   for at in 0..intact.size by page_size {
@@ -70,9 +70,9 @@ test "damage to any page is reported, or else does no harm" {
 
 // A writer copies pages and gives them new checksums, so it could hide their damage for good.
 test "a writer never passes damage off as good bytes" {
-  make_store()
+  make_vase_and_free_pages()
   expect io.read("store").size == 14 * page_size
-  damage_page(each(0..14), each(Damage.all))
+  each(Damage.all).apply_to_page(each(0..14))
 
   var expected = copy scan.bytes
   {
@@ -101,7 +101,7 @@ test "an empty store that has lost its second page is reported" {
 }
 
 test "wherever a file is cut, a check passes just if the pages in use are all still there" {
-  if each(true, false) { make_store() } else { store.initialize("store") }
+  if each(true, false) { make_vase_and_free_pages() } else { store.initialize("store") }
   file = io.open_to_write("store")
   marked = store.inspect("store", view => PageMap.load(file, view.page_map).used_pages(file))
   needed = max(header_pages, (marked.last() else 0) + 1) * page_size

@@ -6,14 +6,8 @@ import server/scenarios {
 import sim
 import ./main
 import ./page { page_size }
-import ./stores { damage_page, file_bytes, make_store, output, refused, shown }
-
-fn with_museum(scene: fn()) {
-  scenarios.run(main.main, autostart: false, () => {
-    make_store("museum", "Duke")
-    scene()
-  })
-}
+import ./helpers/commands { damage_page, file_bytes, output, refused, shown, undo_damage }
+import ./helpers/museum { make_urn_and_vase, with_museum }
 
 // The fake disk keeps a removed file under a key that starts with a NUL, which no name can.
 fn file_names() -> List<Text> {
@@ -190,7 +184,7 @@ test "pages that were left in use for a damaged index aren't in a backup" with s
   with_museum(() => {
     for number in [4, 7] { damage_page("museum", number) }
     expect output("museum delete urn") == ""
-    damage_page("museum", 7)  // This flips the bit back.
+    undo_damage("museum", 7)
     expect run_command("museum check") == refused("the store is damaged: an unused page isn't free")
 
     expect output(back_up) == "copied dossiers=1 data_pages=2 index_pages=1\n"
@@ -216,7 +210,7 @@ test "a backup waits for a writer, and has nothing that it left uncommitted" wit
 test "a backup and another command act as if one ran after the other" with scenarios {
   other = each("museum write urn 4090 --text corrected", "annex backup --to monday")
   with_museum(() => {
-    make_store("annex", "Medici")
+    make_urn_and_vase("annex", "Medici")
     check_concurrent(back_up, other, reads)
   })
 }

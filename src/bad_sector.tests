@@ -2,21 +2,20 @@
 import system { Disk }
 import server/scenarios { CommandResult, read_file_bytes, run_command, write_file }
 import ./main
-import ./stores {
-  FailingDisk, damage_page, file_bytes, make_store, make_unreadable, on_failing_disk, output,
-  refused, shown,
-}
+import ./helpers/commands { damage_page, file_bytes, output, refused, shown }
+import ./helpers/failing_disk { FailingDisk, make_unreadable, on_failing_disk }
+import ./helpers/museum { make_urn_and_vase }
 
-fn with_museum(scene: fn()) {
+fn with_failing_disk(scene: fn()) {
   scenarios.run(on_failing_disk, autostart: false, () => {
-    make_store("museum", "Duke")
+    make_urn_and_vase("museum", "Duke")
     scene()
   })
 }
 
 test "a dossier with a bad sector is named, and either fails a backup or is left out"
     with scenarios {
-  with_museum(() => {
+  with_failing_disk(() => {
     make_unreadable("museum", each(2..=4))
     named = refused("the dossier for urn can't be read")
     expect run_command("museum check") == named
@@ -42,7 +41,7 @@ test "whichever read of a dossier's page is the one that fails, that dossier is 
       with Disk = FailingDisk { weak_page, good_reads } { main.main() }
     },
     () => {
-      make_store("museum", "Duke")
+      make_urn_and_vase("museum", "Duke")
       outcome = run_command("museum {command}", program: "weak")
       if outcome.exit_code == 0 {
         // It had no need to read the page so often.
@@ -65,7 +64,7 @@ test "whichever read of a dossier's page is the one that fails, that dossier is 
 const io_error = `"museum": the system reported an error`
 
 test "damaged and unreadable dossiers get a line each, and then the page map does" with scenarios {
-  with_museum(() => {
+  with_failing_disk(() => {
     damage_page("museum", 3)
     make_unreadable("museum", 5)
     damage_page("museum", 6)
@@ -78,7 +77,7 @@ test "damaged and unreadable dossiers get a line each, and then the page map doe
 }
 
 test "only a backup counts an unreadable catalog page as a damaged one" with scenarios {
-  with_museum(() => {
+  with_failing_disk(() => {
     number = each(8..=10)
     make_unreadable("museum", number)
     expect run_command(each("museum check", "museum list")) == refused(io_error)
@@ -89,7 +88,7 @@ test "only a backup counts an unreadable catalog page as a damaged one" with sce
 
 test "an unreadable header fails a check or a backup, and an unreadable page map just a check"
     with scenarios {
-  with_museum(() => {
+  with_failing_disk(() => {
     number = each(0, 1, 11)
     make_unreadable("museum", number)
     expect run_command("museum check") == refused(io_error)
@@ -104,7 +103,7 @@ test "a read that's refused for another reason isn't taken for a bad sector" wit
     () => with Disk = FailingDisk { reason: :denied } { main.main() },
     autostart: false,
     () => {
-      make_store("museum", "Duke")
+      make_urn_and_vase("museum", "Duke")
       make_unreadable("museum", each(2..=10))
       expect run_command("museum {each("check", "backup --to monday --skip-damaged")}")
         == refused(`"museum": access is denied`)
@@ -114,7 +113,7 @@ test "a read that's refused for another reason isn't taken for a bad sector" wit
 
 test "a deletion that needs an unreadable page fails, since the page may read again"
     with scenarios {
-  with_museum(() => {
+  with_failing_disk(() => {
     // Once the urn's own index is damaged, it needs the vase's index and bucket.
     number = each(4, 7, 9)
     if number != 4 { damage_page("museum", 4) }

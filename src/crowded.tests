@@ -4,7 +4,7 @@ import sim
 import xxh
 import server/scenarios
 import ./main
-import ./stores { output }
+import ./helpers/commands { make_store, output }
 
 // Names that share one bucket, as those of a large store do.
 fn neighbors(prefix: Str, count: Int) -> List<Text> {
@@ -18,10 +18,10 @@ fn neighbors(prefix: Str, count: Int) -> List<Text> {
 }
 
 // Enters these items, and if it's to be crowded, others whose names fill several pages.
-fn make_store(name: Str, items: [Text], is_crowded: Bool) {
+fn enter_items(name: Str, items: [Text], is_crowded: Bool) {
   others: List<Text> = if is_crowded { neighbors("x".repeat(1000), 20) } else { [] }
-  script = (items + others).map(item => "create {item}\nwrite {item} 0 --text Duke\n").join("")
-  expect output("{name} init") + output("{name} session", "{script}commit\n") == "committed\n"
+  lines = (items + others).map(item => "create {item}\nwrite {item} 0 --text Duke\n").join("")
+  make_store(name, lines)
 }
 
 fn operations_of(arguments: Str, input: Str = "") -> Int {
@@ -47,7 +47,7 @@ test "after its first line, a session does no more for each dossier in a crowded
   scenarios.run(main.main, autostart: false, () => {
     costs = [false, true].map(is_crowded => {
       store = "{is_crowded}"
-      for suffix in ["", ".monday", ".friday"] { make_store(store + suffix, items, is_crowded) }
+      for suffix in ["", ".monday", ".friday"] { enter_items(store + suffix, items, is_crowded) }
 
       lines = items.map(item => line.replace("ITEM", item).replace("STORE", store) + "\n")
       operations_of("{store} session", lines.join("") + "rollback\n")
@@ -62,8 +62,8 @@ test "a backup does no more for each dossier in a crowded store" with scenarios 
   items = neighbors("2027.", 5)
   scenarios.run(main.main, autostart: false, () => {
     costs = [false, true].map(is_crowded => {
-      make_store("{is_crowded}.all", items, is_crowded)
-      make_store("{is_crowded}.one", items[..1], is_crowded)
+      enter_items("{is_crowded}.all", items, is_crowded)
+      enter_items("{is_crowded}.one", items[..1], is_crowded)
       operations_of("{is_crowded}.all backup --to {is_crowded}.all.copy")
         - operations_of("{is_crowded}.one backup --to {is_crowded}.one.copy")
     })

@@ -4,7 +4,7 @@ import io
 import random
 import system { FakeDisk }
 import ./audit
-import ./helpers { Damage, damage_page }
+import ./helpers/engine { Damage }
 import ./page { page_size }
 import ./page_map { PageMap }
 import ./store { Store, View }
@@ -57,7 +57,7 @@ fn make_damaged_store(edit rng: random.Rng) -> Map<Text, Known> {
   writer.commit()
   kinds = Damage.all.filter(damage => damage is not :cut_off)
   for _, known in dossiers {
-    for number in known.damaged.list() { damage_page(number, kinds[rng.below(kinds.size)]) }
+    for number in known.damaged.list() { kinds[rng.below(kinds.size)].apply_to_page(number) }
   }
 
   dossiers
@@ -171,7 +171,7 @@ test "wherever a cut falls among the dossiers' pages, deleting those that it hur
   var dossiers = Map.of(items, item => (item, survey(writer.view(), edit rng, item, 0)))
   _ = take writer
   cut = each(13..25)  // Each dossier has four of these pages.
-  damage_page(cut, :cut_off)
+  Damage.cut_off.apply_to_page(cut)
   for item in items {
     for number in dossiers[item].pages.iter_from(cut).list() { dossiers[item].damaged.add(number) }
   }
@@ -201,8 +201,8 @@ test "a damaged dossier is deleted even if another part of the catalog can't be 
   writer.commit()
   view = writer.view()
   vase = view.dossier("vase").page_numbers(view.file)
-  damage_page((try view.dossier("urn").overflow_root).number, :flipped_byte)
-  damage_page((try view.catalog.own_blobs()[1].first_page).number, :flipped_byte)
+  Damage.flipped_byte.apply_to_page((try view.dossier("urn").overflow_root).number)
+  Damage.flipped_byte.apply_to_page((try view.catalog.own_blobs()[1].first_page).number)
   expect view.dossier("vase") fails page.Damaged { .. }
 
   writer.delete("urn")

@@ -5,13 +5,12 @@ import sim
 import server/scenarios {
   HostProcess, becomes_true, main_host, read_file_bytes, run_command, start_command, write_file,
 }
-import ./main
-import ./stores { make_store, output, refused, shown }
+import ./helpers/commands { output, refused, shown }
+import ./helpers/museum { make_urn_and_vase, with_museum }
 
-fn with_museum(scene: fn()) {
-  scenarios.run(main.main, autostart: false, () => {
-    make_store("museum", "Duke")
-    make_store("new", "Este")
+fn with_museum_and_new(scene: fn()) {
+  with_museum(() => {
+    make_urn_and_vase("new", "Este")
     scene()
   })
 }
@@ -51,7 +50,7 @@ fn swap_store(swap: Swap) {
 const moved = "dossiers: the store was moved or replaced, so nothing was committed\n"
 
 test "no commit is reported once a backup has taken the store's place" with scenarios {
-  with_museum(() => {
+  with_museum_and_new(() => {
     session = open_session("write urn 0 --text Alba")
     waiting = start_command("museum write vase 0 --text Alba")
     expect waiting.wait_for_exit(1s) is none
@@ -83,8 +82,8 @@ test "however the store loses its name, no kind of change is committed or report
     "rename urn bowl",
     "restore urn --from monday --replace",
   )
-  with_museum(() => {
-    make_store("monday", "Medici")
+  with_museum_and_new(() => {
+    make_urn_and_vase("monday", "Medici")
     untouched = [summary("museum"), summary("new"), none]
     session = open_session(each(change, ""))
     waiting = start_command("museum {change}")
@@ -102,7 +101,7 @@ test "however the store loses its name, no kind of change is committed or report
 }
 
 test "a commit goes ahead if the name leads to the same file again" with scenarios {
-  with_museum(() => {
+  with_museum_and_new(() => {
     session = open_session("write urn 0 --text Alba")
     swap_store(:renamed)
     main_host().run_function(() => match each(0..3) {
@@ -118,7 +117,7 @@ test "a commit goes ahead if the name leads to the same file again" with scenari
 
 test "a store that's renamed during a session isn't written into one of its dossiers"
     with scenarios {
-  with_museum(() => {
+  with_museum_and_new(() => {
     session = open_session("create bowl\nwrite bowl 0 --text secret\ncommit\ndelete bowl\ncommit")
     swap_store(:renamed)
     expect finish(session, "write urn 0 --file old\nread urn\n") == 1
@@ -130,7 +129,7 @@ test "a store that's renamed during a session isn't written into one of its doss
 test "the open store is refused as a source under each name that leads to it" with scenarios {
   (line, option) =
     each(("write urn 0", "--file"), ("restore urn {each("", "--replace")}", "--from"))
-  with_museum(() => {
+  with_museum_and_new(() => {
     session = open_session()
     swap_store(each(:renamed, :replaced_and_kept, :replaced_by_link))
     main_host().run_function(() => {
@@ -146,7 +145,7 @@ test "the open store is refused as a source under each name that leads to it" wi
 test "whenever the store takes a source's name, none of its own bytes reach a dossier"
     with scenarios {
   operation = each(1..=40)
-  with_museum(() => {
+  with_museum_and_new(() => {
     write_file("scan", "Alba")
     (outcome, linked) = sim.pause_at_file_operation(
       operation,

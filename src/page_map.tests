@@ -1,5 +1,5 @@
 import system { FakeDisk }
-import ./helpers { empty_pager }
+import ./helpers/engine { empty_pager }
 import ./page { Link }
 
 with Fs, Disk, FileInfo, FileControl = FakeDisk.new()

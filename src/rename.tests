@@ -2,21 +2,10 @@
 import server/scenarios { check_all_or_nothing, check_concurrent, run_command, write_file }
 import ./main
 import ./page { page_size }
-import ./stores { damage_page, file_bytes, make_store, output, refused, shown }
+import ./helpers/commands { damage_page, file_bytes, output, refused, shown, undo_damage }
+import ./helpers/museum { museum_reads, with_museum }
 
-fn with_museum(scene: fn()) {
-  scenarios.run(main.main, autostart: false, () => {
-    make_store("museum", "Duke")
-    scene()
-  })
-}
-
-const reads: List<Text> = [
-  "museum list",
-  "museum read urn --hex",
-  "museum read vase --hex",
-  "museum read bowl --hex",
-]
+const reads = museum_reads + ["museum read bowl --hex"]
 
 test "a dossier gets its accession number, and a draft takes a record's place" with scenarios {
   scenarios.run(main.main, autostart: false, () => {
@@ -128,7 +117,7 @@ test "a rename neither needs nor moves the dossier's pages, so a damaged one sta
     expect output("museum rename urn bowl") == ""
     expect run_command("museum check") == refused("the dossier for bowl is damaged")
 
-    for number in 2..=4 { damage_page("museum", number) }  // This flips the bits back.
+    for number in 2..=4 { undo_damage("museum", number) }
     expect shown("museum", "bowl") == urn
   })
 }
@@ -152,7 +141,7 @@ test "a dossier with a damaged index keeps its pages when it replaces another su
     // The bowl takes every page that's free.
     expect output("museum create bowl") == ""
     expect output("museum write bowl 0 --text {"x".repeat(100_000)}") == ""
-    damage_page("museum", 4)  // This flips the bit back.
+    undo_damage("museum", 4)
     expect shown("museum", "vase") == urn
   })
 }

@@ -7,17 +7,16 @@ import server/scenarios {
 }
 import ./main
 import ./page { page_size }
-import ./stores { damage_page, file_bytes, make_store, output, refused, shown }
+import ./helpers/commands { damage_page, file_bytes, output, refused, shown }
+import ./helpers/museum { make_urn_and_vase, museum_reads }
 
 fn with_two_stores(scene: fn()) {
   scenarios.run(main.main, autostart: false, () => {
-    make_store("monday", "Duke")
-    make_store("museum", "Medici")
+    make_urn_and_vase("monday", "Duke")
+    make_urn_and_vase("museum", "Medici")
     scene()
   })
 }
-
-const reads: List<Text> = ["museum list", "museum read vase --hex", "museum read urn --hex"]
 
 test "a restore gives an item the backup's dossier, and changes nothing else" with scenarios {
   with_two_stores(() => {
@@ -55,7 +54,7 @@ test "a restore that's refused says why, and changes nothing" with scenarios {
   with_two_stores(() => {
     write_file("notes", "Duke of Alba")
     expect output("museum create bowl") == ""
-    before = reads.map(command => output(command))
+    before = museum_reads.map(command => output(command))
     for (arguments, message) in [
       ("urn --from monday", "there's already a dossier for urn"),
       ("urn --replace --from ./museum", "--from is the store itself"),
@@ -70,7 +69,7 @@ test "a restore that's refused says why, and changes nothing" with scenarios {
       expect run_command("museum restore {arguments}") == refused(message)
     }
 
-    expect reads.map(command => output(command)) == before
+    expect museum_reads.map(command => output(command)) == before
   })
 }
 
@@ -237,7 +236,7 @@ test "each restore in a session takes the backup as it is by then" with scenario
   alteration = each(Alteration.all)
   lines = "restore urn --from monday --replace\nread urn 0 4\n"
   with_two_stores(() => {
-    make_store("friday", "Este")
+    make_urn_and_vase("friday", "Este")
     session = start_command("museum session")
     session.type_text(lines + each("", "commit\n", "rollback\n"))
     expect becomes_true(1s, () => session.stdout().starts_with("Duke"))
@@ -257,7 +256,7 @@ test "each restore in a session takes the backup as it is by then" with scenario
 
 test "whatever fails, a restore happens completely or not at all" with scenarios {
   with_two_stores(() => {
-    check_all_or_nothing("museum restore urn --from monday --replace", reads: reads)
+    check_all_or_nothing("museum restore urn --from monday --replace", reads: museum_reads)
     expect output("museum check").starts_with("ok dossiers=2 ")
   })
 }
@@ -265,6 +264,7 @@ test "whatever fails, a restore happens completely or not at all" with scenarios
 test "a restore and a change to either store act as if one ran after the other" with scenarios {
   other = "{each("monday", "museum")} write urn 4090 --text corrected"
   with_two_stores(() => {
-    check_concurrent("museum restore urn --from monday --replace", other, reads, busy: ["busy"])
+    restoring = "museum restore urn --from monday --replace"
+    check_concurrent(restoring, other, museum_reads, busy: ["busy"])
   })
 }

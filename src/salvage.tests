@@ -2,7 +2,8 @@
 import random
 import server/scenarios { CommandResult, read_file_bytes, run_command }
 import ./page { header_pages, page_size }
-import ./stores { damage_page, file_bytes, make_unreadable, on_failing_disk, output }
+import ./helpers/commands { damage_page, file_bytes, make_store, output }
+import ./helpers/failing_disk { make_unreadable, on_failing_disk }
 
 // These are in the order of `list`. The bowl shares the vase's bucket of the catalog, and the long
 // name gives its bucket an index.
@@ -11,13 +12,13 @@ const items: List<Text> = ["bowl54", "clock", "urn", "vase", "x".repeat(5000)]
 const catalog_line = "dossiers: part of the catalog is damaged, so dossiers may be missing\n"
 
 // Returns how many pages the store has.
-fn make_museum() -> Int {
+fn enter_all_items() -> Int {
   var script = ""
   for n, item in items {
     script.add("create {item}\nwrite {item} 0 --text Duke{n}\nwrite {item} 4096 --text deed{n}\n")
   }
 
-  expect output("museum init") + output("museum session", "{script}commit\n") == "committed\n"
+  make_store("museum", script)
   file_bytes("museum").size / page_size
 }
 
@@ -74,7 +75,7 @@ test "whichever pages are damaged or unreadable, a backup has all the rest, and 
   var rng = random.new(each(0..60))
   scenarios.run(on_failing_disk, autostart: false, () => {
     percent = [4, 10, 30][rng.below(3)]
-    for number in header_pages..make_museum() {
+    for number in header_pages..enter_all_items() {
       if rng.below(100) >= percent { continue }
       if rng.below(2) == 0 {
         damage_page("museum", number)

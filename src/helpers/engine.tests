@@ -1,8 +1,9 @@
+// Helpers for the tests that call the engine directly, on a fake disk.
 import bitset { BitSet }
 import io
-import ./header
-import ./page { page_size }
-import ./pager { Pager }
+import ../header
+import ../page { page_size }
+import ../pager { Pager }
 
 pub fn empty_pager(path: Path = "store") -> Pager {
   header.create_file(path, [])
@@ -11,11 +12,11 @@ pub fn empty_pager(path: Path = "store") -> Pager {
 
 pub type Damage = flipped_byte | zeroed | replaced_by_next | cut_off
 
-pub fn damage_page(number: Int, damage: Damage) {
+pub fn Damage.apply_to_page(self, number: Int) {
   intact = io.read("store")
   file = io.open_to_write("store")
   at = number * page_size
-  match damage {
+  match self {
     :flipped_byte => file.write_at(at + 20, [~intact[at + 20]])
     :zeroed => file.write_at(at, List.filled(page_size, u8(0)))
     :replaced_by_next => file.write_at(at, intact[(at + page_size) % intact.size..][..page_size])
