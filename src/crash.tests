@@ -1,17 +1,16 @@
 // These tests kill the real main, fail its disk, cut its power and run two copies of it at once.
 import server/scenarios {
-  CommandResult, becomes_true, check_all_or_nothing, check_concurrent, main_host, read_file_bytes,
-  run_command, start_command, write_file,
+  CommandResult, becomes_true, check_all_or_nothing, check_concurrent, main_host, run_command,
+  start_command, write_file,
 }
 import sim
+import ./helpers/commands { damage_page, file_bytes }
+import ./helpers/museum { museum_reads }
 import ./main
 import ./page { header_pages, page_size }
 
-// Between them, these print all that the store holds.
-const reads: List<Text> = ["museum list", "museum read vase --hex", "museum read urn --hex"]
-
 // The store has two dossiers that spill, and free pages that hold a deleted one.
-fn with_store(scene: fn()) {
+fn with_free_pages(scene: fn()) {
   scenarios.run(main.main, autostart: false, () => {
     var script = ""
     for item in ["bowl", "vase", "urn"] {
@@ -35,11 +34,11 @@ test "whatever fails, a session's commit happens completely or not at all" with 
     write urn 4090 --text 'across two pages'
     commit
     """
-  with_store(() => check_all_or_nothing("museum session", input: script, reads: reads))
+  with_free_pages(() => check_all_or_nothing("museum session", input: script, reads: museum_reads))
 }
 
 test "whatever fails, a single command happens completely or not at all" with scenarios {
-  with_store(() => check_all_or_nothing("museum shorten vase 10", reads: reads))
+  with_free_pages(() => check_all_or_nothing("museum shorten vase 10", reads: museum_reads))
 }
 
 test "whatever fails, a new store is whole or absent" with scenarios {
@@ -49,7 +48,7 @@ test "whatever fails, a new store is whole or absent" with scenarios {
 }
 
 test "a commit that follows a failed one survives a power cut" with scenarios {
-  with_store(() => {
+  with_free_pages(() => {
     _ = simulate(() => run_command("museum write vase 0 --text {"x".repeat(40_000)}"))
 
     later = "y".repeat(50_000)
@@ -63,7 +62,7 @@ test "a commit that follows a failed one survives a power cut" with scenarios {
 
 test "others wait for a session, and never see what it hadn't committed when it was killed"
     with scenarios {
-  with_store(() => {
+  with_free_pages(() => {
     session = start_command("museum session")
     session.type_text("delete urn\ncommit\nwrite vase 0 --text gone\nread vase 0 4\n")
     expect becomes_true(1s, () => session.stdout() == "committed\ngone")
@@ -78,7 +77,7 @@ test "others wait for a session, and never see what it hadn't committed when it 
 }
 
 test "a session can be fed by a command on the same store, even if it starts first" with scenarios {
-  with_store(() => {
+  with_free_pages(() => {
     session = start_command("museum session")
     expect session.wait_for_exit(1s) is none
 
@@ -94,11 +93,11 @@ test "a session can be fed by a command on the same store, even if it starts fir
 test "two commands at once act as if one ran after the other" with scenarios {
   first = each("museum write vase 8800 --text more", "museum read vase --hex")
   second = each("museum shorten vase 5", "museum delete urn", "museum read vase --hex")
-  with_store(() => check_concurrent(first, second, reads: reads))
+  with_free_pages(() => check_concurrent(first, second, reads: museum_reads))
 }
 
 test "what a reader has seen of a killed commit is still so after a power cut" with scenarios {
-  with_store(() => {
+  with_free_pages(() => {
     _ = simulate(only: [:crash], () => run_command("museum delete urn"))
 
     listed = run_command("museum list")
@@ -109,7 +108,7 @@ test "what a reader has seen of a killed commit is still so after a power cut" w
 
 // A header whose sync failed reads back only until the system drops it from memory.
 test "the store survives a recovery during which the system forgets a failed write" with scenarios {
-  with_store(() => {
+  with_free_pages(() => {
     // The last four changes that this command makes are the write and the sync of each header.
     main_host().edit_disk(disk => disk.failing_changes = [each(7..=10)])
     expect run_command("museum delete urn").exit_code == 1
@@ -129,8 +128,6 @@ test "the store survives a recovery during which the system forgets a failed wri
   })
 }
 
-fn store_file() -> List<u8> { read_file_bytes("museum") else panic("there's no store") }
-
 test "if the disk loses the write of any page, I get the last commit or I'm told of damage"
     with scenarios {
   change = each(
@@ -138,11 +135,11 @@ test "if the disk loses the write of any page, I get the last commit or I'm told
     "write vase 4090 --text corrected",
     "write vase 0 --text {"x".repeat(40_000)}",
   )
-  with_store(() => {
-    var before = store_file()
+  with_free_pages(() => {
+    var before = file_bytes("museum")
     expect run_command("museum {change}").exit_code == 0
-    after = store_file()
-    told = reads.map(command => run_command(command))
+    after = file_bytes("museum")
+    told = museum_reads.map(command => run_command(command))
     before.grow_to(after.size, 0)
 
     for at in 0..after.size by page_size {
@@ -153,7 +150,7 @@ test "if the disk loses the write of any page, I get the last commit or I'm told
       // A writer comes between the two rounds, and mustn't settle on an earlier commit either.
       is_header = at < header_pages * page_size
       for _ in 0..2 {
-        for n, command in reads {
+        for n, command in museum_reads {
           found = run_command(command)
           is_reported = found.exit_code == 1 and found.stderr.contains("is damaged")
           expect found == told[n] or (is_reported and not is_header)
@@ -169,13 +166,11 @@ test "if the disk loses the write of any page, I get the last commit or I'm told
 }
 
 test "whatever fails, a damaged dossier is deleted completely or not at all" with scenarios {
-  with_store(() => {
+  with_free_pages(() => {
     // Page 12 is the urn's index, and page 9 is the vase's.
-    var contents = store_file()
     is_vase_damaged = each(false, true)
-    contents[12 * page_size] ^= 1
-    if is_vase_damaged { contents[9 * page_size] ^= 1 }
-    write_file("museum", contents)
+    damage_page("museum", 12)
+    if is_vase_damaged { damage_page("museum", 9) }
     expect run_command("museum stat urn").exit_code == 1
     expect run_command("museum stat vase").exit_code == Int(is_vase_damaged)
 

@@ -1,16 +1,8 @@
 // These tests run the real main on a simulated machine.
-import server/scenarios { CommandResult, read_file_bytes, run_command, write_file }
-
-// Runs a command that has to succeed, and returns what it prints.
-fn output(arguments: Str, input: Str = "") -> Text {
-  outcome = run_command("museum {arguments}", input: input)
-  expect outcome == CommandResult { stdout: outcome.stdout }
-  outcome.stdout
-}
-
-fn refused(message: Str) -> CommandResult {
-  CommandResult { exit_code: 1, stderr: "dossiers: {message}\n" }
-}
+import server/scenarios { CommandResult, run_command, write_file }
+import ./helpers/commands { damage_page, file_bytes, make_store, output, refused }
+import ./helpers/museum { with_museum }
+import ./page { page_size }
 
 const scan = "scan".repeat(1100)
 
@@ -18,7 +10,7 @@ fn with_vase(scene: fn()) {
   files = [("scans/deed", scan.bytes), ("empty", "".bytes)]
   scenarios.run(main, autostart: false, files: files, () => {
     for arguments in ["init", "create vase", "write vase 0 --text 'Duke of Alba'"] {
-      expect output(arguments) == ""
+      expect output("museum {arguments}") == ""
     }
 
     scene()
@@ -27,39 +19,42 @@ fn with_vase(scene: fn()) {
 
 test "a dossier is written, shortened, extended and deleted" with scenarios {
   with_vase(() => {
-    expect output("shorten vase 4") + output("extend vase 6") + output("write vase 7 --hex ff")
-      == ""
-    expect output("read vase --hex") == "44756b65000000ff\n"
-    expect output("create 'Sèvres urn'") + output("list") == "0 Sèvres urn\n8 vase\n"
-    expect output("delete vase") + output("list") == "0 Sèvres urn\n"
-    expect output("check").starts_with("ok dossiers=1 data_pages=0 index_pages=0 ")
+    for change in ["shorten vase 4", "extend vase 6", "write vase 7 --hex ff"] {
+      expect output("museum {change}") == ""
+    }
+
+    expect output("museum read vase --hex") == "44756b65000000ff\n"
+    expect output("museum create 'Sèvres urn'") + output("museum list") == "0 Sèvres urn\n8 vase\n"
+    expect output("museum delete vase") + output("museum list") == "0 Sèvres urn\n"
+    expect output("museum check").starts_with("ok dossiers=1 data_pages=0 index_pages=0 ")
   })
 }
 
 test "a read stops at the end of the dossier" with scenarios {
   with_vase(() => {
-    expect output("read vase") == "Duke of Alba"
-    expect output("read vase 5 2") == "of"
-    expect output("read vase 8") == "Alba"
-    expect output("read vase 8 9223372036854775807") == "Alba"
-    expect output("read vase 9223372036854775807 9223372036854775807") == ""
+    expect output("museum read vase") == "Duke of Alba"
+    expect output("museum read vase 5 2") == "of"
+    expect output("museum read vase 8") == "Alba"
+    expect output("museum read vase 8 9223372036854775807") == "Alba"
+    expect output("museum read vase 9223372036854775807 9223372036854775807") == ""
   })
 }
 
 test "a write far past the end takes no data pages for the hole" with scenarios {
   with_vase(() => {
-    expect output("write vase 9223372036854775806 --text !") == ""
-    expect output("stat vase")
+    expect output("museum write vase 9223372036854775806 --text !") == ""
+    expect output("museum stat vase")
       == "size=9223372036854775807 index_levels=7 data_pages=2 index_pages=7\n"
-    expect output("read vase 9223372036854775804 --hex") == "000021\n"
+    expect output("museum read vase 9223372036854775804 --hex") == "000021\n"
   })
 }
 
 test "a file is written from the current folder or the one that's named" with scenarios {
   with_vase(() => {
-    expect output("write vase 4 {each("--file ./scans/deed", "--files scans --file deed")}") == ""
-    expect output("write vase 99999 --file empty") == ""
-    expect output("read vase") == "Duke" + scan
+    source = each("--file ./scans/deed", "--files scans --file deed")
+    expect output("museum write vase 4 {source}") == ""
+    expect output("museum write vase 99999 --file empty") == ""
+    expect output("museum read vase") == "Duke" + scan
   })
 }
 
@@ -88,7 +83,7 @@ test "a command that's refused says why, and changes nothing" with scenarios {
       == refused("the store is damaged: it has no header, or isn't a store")
     expect run_command("scans/deed check")
       == refused("the store is damaged: it has no header, or isn't a store")
-    expect output("list") + output("read vase") == "12 vase\nDuke of Alba"
+    expect output("museum list") + output("museum read vase") == "12 vase\nDuke of Alba"
   })
 }
 
@@ -119,7 +114,7 @@ test "a write takes exactly one source, on the command line and in a session" wi
   second = sources[each(0..sources.size)].0
   line = "write urn 0 {first} {second}"
   with_vase(() => {
-    expect output("create urn") == ""
+    expect output("museum create urn") == ""
     outcome = if each(true, false) {
       run_command("museum {line}")
     } else {
@@ -128,13 +123,13 @@ test "a write takes exactly one source, on the command line and in a session" wi
 
     is_accepted = outcome.exit_code == 0
     expect is_accepted == second.is_empty()
-    expect output("read urn") == if is_accepted { first_bytes } else { "" }
+    expect output("museum read urn") == if is_accepted { first_bytes } else { "" }
   })
 }
 
 test "the help lists a write's sources, and doesn't offer to repeat them" with scenarios {
   with_vase(() => {
-    help = output("write --help")
+    help = output("museum write --help")
     expect help.contains("--file") and not help.contains("repeat")
   })
 }
@@ -153,8 +148,8 @@ test "a session commits several changes together, and can roll others back" with
     read urn --hex
     """
   with_vase(() => {
-    expect output("session", script) == "committed\n12 vase\n44756b65\n"
-    expect output("list") + output("read vase") == "4 urn\n12 vase\nLady of Alba"
+    expect output("museum session", script) == "committed\n12 vase\n44756b65\n"
+    expect output("museum list") + output("museum read vase") == "4 urn\n12 vase\nLady of Alba"
   })
 }
 
@@ -162,7 +157,7 @@ test "a session that ends with changes pending discards them, and says so" with 
   with_vase(() => {
     expect run_command("museum session", input: "delete vase\n")
       == refused("the changes after the last commit were discarded")
-    expect output("read vase") == "Duke of Alba"
+    expect output("museum read vase") == "Duke of Alba"
   })
 }
 
@@ -173,7 +168,7 @@ test "a line that fails ends the session before the next commit" with scenarios 
       run_command("museum session", input: "create urn\ncommit\ndelete vase\n{bad_line}\ncommit\n")
     expect outcome.exit_code == 1 and outcome.stdout == "committed\n"
     expect outcome.stderr.starts_with("dossiers: the session stopped at line 4\n")
-    expect output("list") == "0 urn\n12 vase\n"
+    expect output("museum list") == "0 urn\n12 vase\n"
   })
 }
 
@@ -189,61 +184,42 @@ test "an escape that would be stored as some other byte is refused" with scenari
   with_vase(() => {
     script = `write vase 0 --text $'\U0010FE80'` + "\ncommit\n"
     expect run_command("museum session", input: script).exit_code == 1
-    expect output("read vase") == "Duke of Alba"
+    expect output("museum read vase") == "Duke of Alba"
   })
 }
-
-fn store_file() -> List<u8> { read_file_bytes("museum") else panic("there's no store") }
 
 test "a deletion stays done when the disk loses the write of the first page" with scenarios {
   scenarios.run(main, autostart: false, () => {
-    expect output("init") + output("create urn") + output("write urn 0 --text secret") == ""
-    earlier = store_file()
-    expect output("delete urn") == ""
-    write_file("museum", concat([earlier[..4096], store_file()[4096..]]))
+    for change in ["init", "create urn", "write urn 0 --text secret"] {
+      expect output("museum {change}") == ""
+    }
+
+    earlier = file_bytes("museum")
+    expect output("museum delete urn") == ""
+    write_file("museum", concat([earlier[..page_size], file_bytes("museum")[page_size..]]))
 
     expect run_command("museum read urn") == refused("there's no dossier for urn")
-    expect output("check").starts_with("ok dossiers=0 ")
-    expect output("create vase") + output("list") == "0 vase\n"
+    expect output("museum check").starts_with("ok dossiers=0 ")
+    expect output("museum create vase") + output("museum list") == "0 vase\n"
   })
-}
-
-const urn_and_vase = """
-  create urn
-  write urn 0 --text Duke
-  write urn 8192 --text deed
-  create vase
-  write vase 0 --text Alba
-  """
-
-// The urn's index is page 4. If the vase spills too, its index is page 7.
-fn with_urn_and_vase(does_vase_spill: Bool, scene: fn()) {
-  spill = if does_vase_spill { "write vase 8192 --text deed" } else { "" }
-  scenarios.run(main, autostart: false, () => {
-    expect output("init") + output("session", "{urn_and_vase}\n{spill}\ncommit\n") == "committed\n"
-    scene()
-  })
-}
-
-fn damage_page(number: Int) {
-  var contents = store_file()
-  contents[number * 4096 + 100] = 'X'
-  write_file("museum", contents)
 }
 
 test "a dossier is deleted and entered again, even if its index is damaged" with scenarios {
-  with_urn_and_vase(false, () => {
-    expect output("stat urn") == "size=8196 index_levels=1 data_pages=2 index_pages=1\n"
-    expect output("session", "delete urn\nlist\nrollback\nread urn 8192\n") == "4 vase\ndeed"
+  scenarios.run(main, autostart: false, () => {
+    // This gives the urn the pages that it has in the usual museum.
+    urn = "create urn\nwrite urn 0 --text Duke\nwrite urn 8192 --text deed"
+    make_store("museum", "{urn}\ncreate vase\nwrite vase 0 --text Alba")
+    expect output("museum stat urn") == "size=8196 index_levels=1 data_pages=2 index_pages=1\n"
+    expect output("museum session", "delete urn\nlist\nrollback\nread urn 8192\n") == "4 vase\ndeed"
     if each(false, true) {
-      damage_page(4)
+      damage_page("museum", 4)
       expect run_command("museum check") == refused("the dossier for urn is damaged")
     }
 
-    expect output("session", "delete urn\nlist\nrollback\nread urn 0 4\n") == "4 vase\nDuke"
-    expect output("delete urn") == ""
+    expect output("museum session", "delete urn\nlist\nrollback\nread urn 0 4\n") == "4 vase\nDuke"
+    expect output("museum delete urn") == ""
     expect run_command("museum read urn") == refused("there's no dossier for urn")
-    expect output("check").starts_with("ok dossiers=1 data_pages=1 index_pages=0 ")
+    expect output("museum check").starts_with("ok dossiers=1 data_pages=1 index_pages=0 ")
 
     script = """
       create urn
@@ -254,44 +230,45 @@ test "a dossier is deleted and entered again, even if its index is damaged" with
       stat urn
       read vase
       """
-    expect output("session", script)
+    expect output("museum session", script)
       == "committed\n00000000\n00000000\nsize=8196 index_levels=1 data_pages=0 index_pages=0\nAlba"
   })
 }
 
 test "two dossiers with damaged indexes are deleted in turn" with scenarios {
-  with_urn_and_vase(true, () => {
-    for number in [4, 7] { damage_page(number) }
+  with_museum(() => {
+    for number in [4, 7] { damage_page("museum", number) }
     expect run_command("museum check")
       == refused("the dossier for urn is damaged\ndossiers: the dossier for vase is damaged")
 
-    expect output("delete urn") == ""
+    expect output("museum delete urn") == ""
     expect run_command("museum check") == refused("the dossier for vase is damaged")
 
-    expect output("create bowl") + output("write bowl 0 --text {"x".repeat(100_000)}") == ""
-    expect output("read vase 0 4") == "Alba"
+    expect output("museum create bowl") == ""
+    expect output("museum write bowl 0 --text {"x".repeat(100_000)}") == ""
+    expect output("museum read vase 0 4") == "Duke"
     expect run_command("museum read vase")
       == refused("the store is damaged: page 7 doesn't match its checksum")
 
-    expect output("delete vase") == ""
-    expect output("check").starts_with("ok dossiers=1 data_pages=25 index_pages=1 ")
+    expect output("museum delete vase") == ""
+    expect output("museum check").starts_with("ok dossiers=1 data_pages=25 index_pages=1 ")
   })
 }
 
 test "whichever of their pages are damaged, check names just those dossiers" with scenarios {
-  with_urn_and_vase(true, () => {
+  with_museum(() => {
     var stderr = ""
     for (item, first_page) in [("urn", 2), ("vase", 5)] {
       pages = each(0..8)  // This has a bit for each of the dossier's three pages.
       for n in 0..3 {
-        if ((pages >> n) & 1) == 1 { damage_page(first_page + n) }
+        if ((pages >> n) & 1) == 1 { damage_page("museum", first_page + n) }
       }
 
       if pages != 0 { stderr.add("dossiers: the dossier for {item} is damaged\n") }
     }
 
     if stderr.is_empty() {
-      expect output("check").starts_with("ok dossiers=2 ")
+      expect output("museum check").starts_with("ok dossiers=2 ")
     } else {
       expect run_command("museum check") == CommandResult { exit_code: 1, stderr }
     }
@@ -301,24 +278,22 @@ test "whichever of their pages are damaged, check names just those dossiers" wit
 test "check quotes a damaged dossier's name, and gives all of a long one" with scenarios {
   name = each("'Sèvres urn'", `'a '\\' "b"'`, "x".repeat(2000))
   scenarios.run(main, autostart: false, () => {
-    script = "create {name}\nwrite {name} 0 --text Duke\ncommit\n"
-    expect output("init") + output("session", script) == "committed\n"
-    damage_page(2)
+    make_store("museum", "create {name}\nwrite {name} 0 --text Duke")
+    damage_page("museum", 2)
     expect run_command("museum check") == refused("the dossier for {name} is damaged")
   })
 }
 
 test "check reports a damaged catalog or page map, which no deletion mends" with scenarios {
-  with_urn_and_vase(false, () => {
-    // Pages 6 and 7 are buckets of the catalog, 8 is its directory, and 9 is the page map.
-    number = each(6..=9)
-    damage_page(number)
+  with_museum(() => {
+    number = each(8..=11)
+    damage_page("museum", number)
     problem = "the store is damaged: page {number} doesn't match its checksum"
     expect run_command("museum check") == refused(problem)
 
     // Without the catalog, there are no names to give.
-    damage_page(4)
-    named = if number == 9 { "the dossier for urn is damaged\ndossiers: " } else { "" }
+    damage_page("museum", 4)
+    named = if number == 11 { "the dossier for urn is damaged\ndossiers: " } else { "" }
     expect run_command("museum check") == refused(named + problem)
 
     _ = run_command("museum delete urn")
@@ -331,19 +306,21 @@ test "a dossier whose pages are cut off the file is deleted, but nothing else is
   with_vase(() => {
     // The bowl's pages leave room for the catalog and the page map below the urn's.
     for (item, size) in [("bowl", 40_000), ("urn", 100_000)] {
-      expect output("create {item}") + output("write {item} 0 --text {"x".repeat(size)}") == ""
+      expect output("museum create {item}")
+          + output("museum write {item} 0 --text {"x".repeat(size)}")
+        == ""
     }
 
-    expect output("delete bowl") + output("extend urn 100001") == ""
-    write_file("museum", store_file()[..35 * 4096])
+    expect output("museum delete bowl") + output("museum extend urn 100001") == ""
+    write_file("museum", file_bytes("museum")[..35 * 4096])
     expect run_command("museum check") == refused("the dossier for urn is damaged")
     expect run_command(each("museum create bowl", "museum write vase 0 --text Earl"))
       == refused("the store is damaged: the file has been cut short")
 
-    expect output("session", "delete urn\nrollback\n") == ""
-    expect output("session", "delete urn\ncreate urn\nwrite urn 0 --text Earl\ncommit\n")
+    expect output("museum session", "delete urn\nrollback\n") == ""
+    expect output("museum session", "delete urn\ncreate urn\nwrite urn 0 --text Earl\ncommit\n")
       == "committed\n"
-    expect output("check").starts_with("ok dossiers=2 ")
-    expect output("read urn") + output("read vase") == "EarlDuke of Alba"
+    expect output("museum check").starts_with("ok dossiers=2 ")
+    expect output("museum read urn") + output("museum read vase") == "EarlDuke of Alba"
   })
 }
