@@ -71,8 +71,9 @@ test "damage to any page is reported, or else does no harm" {
 // A writer copies pages and gives them new checksums, so it could hide their damage for good.
 test "a writer never passes damage off as good bytes" {
   make_vase_and_free_pages()
-  expect io.read("store").size == 14 * page_size
-  each(Damage.all).apply_to_page(each(0..14))
+  page_count = 14
+  expect io.read("store").size == page_count * page_size
+  each(Damage.all).apply_to_page(each(0..page_count))
 
   var expected = copy scan.bytes
   {

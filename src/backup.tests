@@ -4,10 +4,11 @@ import server/scenarios {
   start_command, write_file,
 }
 import sim
+import ./helpers/commands { damage_page, file_bytes, output, refused, shown, undo_damage }
+import ./helpers/layout
+import ./helpers/museum { make_urn_and_vase, with_museum }
 import ./main
 import ./page { page_size }
-import ./helpers/commands { damage_page, file_bytes, output, refused, shown, undo_damage }
-import ./helpers/museum { make_urn_and_vase, with_museum }
 
 // The fake disk keeps a removed file under a key that starts with a NUL, which no name can.
 fn file_names() -> List<Text> {
@@ -120,8 +121,8 @@ test "a backup that's refused makes no file and replaces none" with scenarios {
 test "damaged dossiers are named, and either fail a backup or are left out whole" with scenarios {
   with_museum(() => {
     is_vase_damaged = each(false, true)
-    damage_page("museum", each(2..=4))
-    if is_vase_damaged { damage_page("museum", each(5..=7)) }
+    damage_page("museum", each(layout.urn_pages))
+    if is_vase_damaged { damage_page("museum", each(layout.vase_pages)) }
 
     names = file_names()
     checked = run_command("museum check")
@@ -138,10 +139,10 @@ test "damaged dossiers are named, and either fail a backup or are left out whole
 
 test "a damaged catalog fails a plain backup, and a damaged directory fails any" with scenarios {
   with_museum(() => {
-    number = each(8..=10)
+    number = each(layout.catalog_pages)
     damage_page("museum", number)
     names = file_names()
-    flag = if number == 10 { each("", "--skip-damaged") } else { "" }
+    flag = if number == layout.directory { each("", "--skip-damaged") } else { "" }
     for command in ["{back_up} {flag}", "museum list"] {
       expect run_command(command)
         == refused("the store is damaged: page {number} doesn't match its checksum")
@@ -153,7 +154,7 @@ test "a damaged catalog fails a plain backup, and a damaged directory fails any"
 
 test "a backup can skip a damaged part of the catalog, and says so" with scenarios {
   with_museum(() => {
-    damage_page("museum", 8)
+    damage_page("museum", layout.urn_bucket)
     expect run_command("{back_up} --skip-damaged") == CommandResult {
       exit_code: 1,
       stdout: "copied dossiers=1 data_pages=2 index_pages=1\n",
@@ -169,9 +170,9 @@ type Flaw = page_map_damaged | page_map_cut_off | header_damaged
 test "damage to the page map or one header copy doesn't matter to a backup" with scenarios {
   with_museum(() => {
     match each(Flaw.all) {
-      :page_map_damaged => damage_page("museum", 11)
-      :page_map_cut_off => write_file("museum", file_bytes("museum")[..11 * page_size])
-      :header_damaged => damage_page("museum", each(0, 1))
+      :page_map_damaged => damage_page("museum", layout.page_map)
+      :page_map_cut_off => write_file("museum", file_bytes("museum")[..layout.page_map * page_size])
+      :header_damaged => damage_page("museum", each(layout.header_copies))
     }
 
     before = file_bytes("museum")
@@ -182,9 +183,9 @@ test "damage to the page map or one header copy doesn't matter to a backup" with
 
 test "pages that were left in use for a damaged index aren't in a backup" with scenarios {
   with_museum(() => {
-    for number in [4, 7] { damage_page("museum", number) }
+    for number in [layout.urn_index, layout.vase_index] { damage_page("museum", number) }
     expect output("museum delete urn") == ""
-    undo_damage("museum", 7)
+    undo_damage("museum", layout.vase_index)
     expect run_command("museum check") == refused("the store is damaged: an unused page isn't free")
 
     expect output(back_up) == "copied dossiers=1 data_pages=2 index_pages=1\n"
@@ -234,7 +235,10 @@ test "a backup that fails leaves no partial file, unless the disk refuses to rem
 }
 
 test "whatever fails, a backup that leaves a copy says what that lacks" with scenarios {
-  (number, line) = each((2, "the dossier for urn is damaged"), (8, "dossiers may be missing"))
+  (number, line) = each(
+    (layout.urn_first, "the dossier for urn is damaged"),
+    (layout.urn_bucket, "dossiers may be missing"),
+  )
   with_museum(() => {
     damage_page("museum", number)
     main_host().edit_disk(disk => disk.failing_changes = [each(0..=20)])

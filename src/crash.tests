@@ -167,10 +167,10 @@ test "if the disk loses the write of any page, I get the last commit or I'm told
 
 test "whatever fails, a damaged dossier is deleted completely or not at all" with scenarios {
   with_free_pages(() => {
-    // Page 12 is the urn's index, and page 9 is the vase's.
+    (urn_index, vase_index) = (12, 9)
     is_vase_damaged = each(false, true)
-    damage_page("museum", 12)
-    if is_vase_damaged { damage_page("museum", 9) }
+    damage_page("museum", urn_index)
+    if is_vase_damaged { damage_page("museum", vase_index) }
     expect run_command("museum stat urn").exit_code == 1
     expect run_command("museum stat vase").exit_code == Int(is_vase_damaged)
 

@@ -3,8 +3,8 @@
 import sim
 import xxh
 import server/scenarios
-import ./main
 import ./helpers/commands { make_store, output }
+import ./main
 
 // Names that share one bucket, as those of a large store do.
 fn neighbors(prefix: Str, count: Int) -> List<Text> {

@@ -170,7 +170,8 @@ test "wherever a cut falls among the dossiers' pages, deleting those that it hur
 
   var dossiers = Map.of(items, item => (item, survey(writer.view(), edit rng, item, 0)))
   _ = take writer
-  cut = each(13..25)  // Each dossier has four of these pages.
+  (urn_first, pages_each) = (13, 4)  // The dossiers' pages lie in a row from the urn's first.
+  cut = urn_first + each(0..items.size * pages_each)
   Damage.cut_off.apply_to_page(cut)
   for item in items {
     for number in dossiers[item].pages.iter_from(cut).list() { dossiers[item].damaged.add(number) }
@@ -186,7 +187,7 @@ test "wherever a cut falls among the dossiers' pages, deleting those that it hur
     _ = dossiers.swap_remove(item)
   }
 
-  expect dossiers.size == (cut - 13) / 4
+  expect dossiers.size == (cut - urn_first) / pages_each
   expect audit.check_store("store").dossiers == dossiers.size
 }
 

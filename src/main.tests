@@ -1,8 +1,9 @@
 // These tests run the real main on a simulated machine.
 import server/scenarios { CommandResult, run_command, write_file }
 import ./helpers/commands { damage_page, file_bytes, make_store, output, refused }
+import ./helpers/layout
 import ./helpers/museum { with_museum }
-import ./page { page_size }
+import ./page { header_pages, page_size }
 
 const scan = "scan".repeat(1100)
 
@@ -212,7 +213,7 @@ test "a dossier is deleted and entered again, even if its index is damaged" with
     expect output("museum stat urn") == "size=8196 index_levels=1 data_pages=2 index_pages=1\n"
     expect output("museum session", "delete urn\nlist\nrollback\nread urn 8192\n") == "4 vase\ndeed"
     if each(false, true) {
-      damage_page("museum", 4)
+      damage_page("museum", layout.urn_index)
       expect run_command("museum check") == refused("the dossier for urn is damaged")
     }
 
@@ -237,7 +238,7 @@ test "a dossier is deleted and entered again, even if its index is damaged" with
 
 test "two dossiers with damaged indexes are deleted in turn" with scenarios {
   with_museum(() => {
-    for number in [4, 7] { damage_page("museum", number) }
+    for number in [layout.urn_index, layout.vase_index] { damage_page("museum", number) }
     expect run_command("museum check")
       == refused("the dossier for urn is damaged\ndossiers: the dossier for vase is damaged")
 
@@ -248,7 +249,7 @@ test "two dossiers with damaged indexes are deleted in turn" with scenarios {
     expect output("museum write bowl 0 --text {"x".repeat(100_000)}") == ""
     expect output("museum read vase 0 4") == "Duke"
     expect run_command("museum read vase")
-      == refused("the store is damaged: page 7 doesn't match its checksum")
+      == refused("the store is damaged: page {layout.vase_index} doesn't match its checksum")
 
     expect output("museum delete vase") == ""
     expect output("museum check").starts_with("ok dossiers=1 data_pages=25 index_pages=1 ")
@@ -258,13 +259,10 @@ test "two dossiers with damaged indexes are deleted in turn" with scenarios {
 test "whichever of their pages are damaged, check names just those dossiers" with scenarios {
   with_museum(() => {
     var stderr = ""
-    for (item, first_page) in [("urn", 2), ("vase", 5)] {
-      pages = each(0..8)  // This has a bit for each of the dossier's three pages.
-      for n in 0..3 {
-        if ((pages >> n) & 1) == 1 { damage_page("museum", first_page + n) }
-      }
-
-      if pages != 0 { stderr.add("dossiers: the dossier for {item} is damaged\n") }
+    for (item, pages) in [("urn", layout.urn_pages), ("vase", layout.vase_pages)] {
+      damaged = pages.filter(_ => each(false, true))
+      for number in damaged { damage_page("museum", number) }
+      if not damaged.is_empty() { stderr.add("dossiers: the dossier for {item} is damaged\n") }
     }
 
     if stderr.is_empty() {
@@ -279,21 +277,26 @@ test "check quotes a damaged dossier's name, and gives all of a long one" with s
   name = each("'Sèvres urn'", `'a '\\' "b"'`, "x".repeat(2000))
   scenarios.run(main, autostart: false, () => {
     make_store("museum", "create {name}\nwrite {name} 0 --text Duke")
-    damage_page("museum", 2)
+    damage_page("museum", header_pages)  // The dossier's page is the first after those.
     expect run_command("museum check") == refused("the dossier for {name} is damaged")
   })
 }
 
 test "check reports a damaged catalog or page map, which no deletion mends" with scenarios {
   with_museum(() => {
-    number = each(8..=11)
+    number = each(layout.catalog_pages + [layout.page_map])
     damage_page("museum", number)
     problem = "the store is damaged: page {number} doesn't match its checksum"
     expect run_command("museum check") == refused(problem)
 
     // Without the catalog, there are no names to give.
-    damage_page("museum", 4)
-    named = if number == 11 { "the dossier for urn is damaged\ndossiers: " } else { "" }
+    damage_page("museum", layout.urn_index)
+    named = if number == layout.page_map {
+      "the dossier for urn is damaged\ndossiers: "
+    } else {
+      ""
+    }
+
     expect run_command("museum check") == refused(named + problem)
 
     _ = run_command("museum delete urn")

@@ -1,9 +1,10 @@
 // These tests run the real main, and rename dossiers.
 import server/scenarios { check_all_or_nothing, check_concurrent, run_command, write_file }
+import ./helpers/commands { damage_page, file_bytes, output, refused, shown, undo_damage }
+import ./helpers/layout
+import ./helpers/museum { museum_reads, with_museum }
 import ./main
 import ./page { page_size }
-import ./helpers/commands { damage_page, file_bytes, output, refused, shown, undo_damage }
-import ./helpers/museum { museum_reads, with_museum }
 
 const reads = museum_reads + ["museum read bowl --hex"]
 
@@ -113,11 +114,11 @@ test "a rename neither needs nor moves the dossier's pages, so a damaged one sta
     with scenarios {
   with_museum(() => {
     urn = shown("museum", "urn")
-    for number in 2..=4 { damage_page("museum", number) }
+    for number in layout.urn_pages { damage_page("museum", number) }
     expect output("museum rename urn bowl") == ""
     expect run_command("museum check") == refused("the dossier for bowl is damaged")
 
-    for number in 2..=4 { undo_damage("museum", number) }
+    for number in layout.urn_pages { undo_damage("museum", number) }
     expect shown("museum", "bowl") == urn
   })
 }
@@ -125,7 +126,7 @@ test "a rename neither needs nor moves the dossier's pages, so a damaged one sta
 test "a dossier that's replaced gives up its pages, even if it's damaged" with scenarios {
   with_museum(() => {
     urn = shown("museum", "urn")
-    if each(false, true) { damage_page("museum", each(5..=7)) }
+    if each(false, true) { damage_page("museum", each(layout.vase_pages)) }
     expect output("museum rename urn vase --replace") + output("museum list") == "8195 vase\n"
     expect shown("museum", "vase") == urn
     expect output("museum check").starts_with("ok dossiers=1 data_pages=2 index_pages=1 ")
@@ -135,20 +136,20 @@ test "a dossier that's replaced gives up its pages, even if it's damaged" with s
 test "a dossier with a damaged index keeps its pages when it replaces another such" with scenarios {
   with_museum(() => {
     urn = shown("museum", "urn")
-    for number in [4, 7] { damage_page("museum", number) }
+    for number in [layout.urn_index, layout.vase_index] { damage_page("museum", number) }
     expect output("museum rename urn vase --replace") == ""
 
     // The bowl takes every page that's free.
     expect output("museum create bowl") == ""
     expect output("museum write bowl 0 --text {"x".repeat(100_000)}") == ""
-    undo_damage("museum", 4)
+    undo_damage("museum", layout.urn_index)
     expect shown("museum", "vase") == urn
   })
 }
 
 test "damage to either name's part of the catalog fails a rename, and spares the other dossier"
     with scenarios {
-  (number, other) = each((8, "vase"), (9, "urn"))
+  (number, other) = each((layout.urn_bucket, "vase"), (layout.vase_bucket, "urn"))
   with_museum(() => {
     kept = shown("museum", other)
     damage_page("museum", number)

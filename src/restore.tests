@@ -5,10 +5,11 @@ import server/scenarios {
   CommandResult, becomes_true, check_all_or_nothing, check_concurrent, main_host, run_command,
   start_command, write_file,
 }
+import ./helpers/commands { damage_page, file_bytes, output, refused, shown }
+import ./helpers/layout
+import ./helpers/museum { make_urn_and_vase, museum_reads }
 import ./main
 import ./page { page_size }
-import ./helpers/commands { damage_page, file_bytes, output, refused, shown }
-import ./helpers/museum { make_urn_and_vase, museum_reads }
 
 fn with_two_stores(scene: fn()) {
   scenarios.run(main.main, autostart: false, () => {
@@ -78,15 +79,16 @@ test "damage to the backup fails a restore just if it needs that page, and the b
   with_two_stores(() => {
     restored = shown("monday", "urn")
     kept = shown("museum", "urn")
-    number = each(0..=11)
+    number = each(0..layout.page_count)
     damage_page("monday", number)
 
     line = "restore urn --from monday --replace"
-    if number is 2..=4 | 8 | 10 {
+    if (layout.urn_pages + [layout.urn_bucket, layout.directory]).has(number) {
       problem = "the store is damaged: page {number} doesn't match its checksum"
       expect run_command("museum {line}") == refused("can't restore from monday: {problem}")
       expect run_command("museum session", input: "{line}\ncommit\n").exit_code == 1
-      expect shown("museum", "urn") == kept and file_bytes("museum").size == 12 * page_size
+      expect shown("museum", "urn") == kept
+      expect file_bytes("museum").size == layout.page_count * page_size
     } else {
       expect output("museum {line}") + shown("museum", "urn") == restored
     }
@@ -97,15 +99,18 @@ test "damage to the backup fails a restore just if it needs that page, and the b
 
 test "damage to the store's own catalog isn't blamed on the backup" with scenarios {
   with_two_stores(() => {
-    damage_page("museum", 8)
+    damage_page("museum", layout.urn_bucket)
     expect run_command("museum restore urn --from monday --replace")
-      == refused("the store is damaged: page 8 doesn't match its checksum")
+      == refused("the store is damaged: page {layout.urn_bucket} doesn't match its checksum")
   })
 }
 
 test "damaged dossiers are replaced in turn" with scenarios {
   with_two_stores(() => {
-    for number in [each(2..=4), each(5..=7)] { damage_page("museum", number) }
+    for number in [each(layout.urn_pages), each(layout.vase_pages)] {
+      damage_page("museum", number)
+    }
+
     expect output("museum restore urn --from monday --replace") == ""
     expect run_command("museum check") == refused("the dossier for vase is damaged")
 
@@ -227,8 +232,9 @@ fn alter_monday(alteration: Alteration) {
         file_details.set_metadata(file, modified: modified)
       }
     })
-    :catalog_damaged => main_host()
-      .run_function(() => { io.open_to_write("monday").write_at(8 * page_size, "damage") })
+    :catalog_damaged => main_host().run_function(() => {
+      io.open_to_write("monday").write_at(layout.urn_bucket * page_size, "damage")
+    })
   }
 }
 

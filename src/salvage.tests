@@ -1,9 +1,9 @@
 // Spoils random pages of a store, and compares what the real main backs up with what it can read.
 import random
 import server/scenarios { CommandResult, read_file_bytes, run_command }
-import ./page { header_pages, page_size }
 import ./helpers/commands { damage_page, file_bytes, make_store, output }
 import ./helpers/failing_disk { make_unreadable, on_failing_disk }
+import ./page { header_pages, page_size }
 
 // These are in the order of `list`. The bowl shares the vase's bucket of the catalog, and the long
 // name gives its bucket an index.

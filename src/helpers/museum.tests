@@ -1,10 +1,12 @@
 // The store of two dossiers that most tests of the real main start from.
-import server/scenarios
+import server/scenarios { main_host }
 import ../main
+import ../page { page_size }
+import ../store
 import ./commands { make_store }
+import ./layout
 
-// The urn has pages 2 to 4 and the vase 5 to 7, with each one's index last. Pages 8 and 9 are their
-// buckets of the catalog, 10 is its directory, and 11 is the page map.
+// layout.tests names this store's pages.
 pub fn make_urn_and_vase(name: Str, owner: Str) {
   var lines = ""
   for item in ["urn", "vase"] {
@@ -27,3 +29,17 @@ pub const museum_reads: List<Text> = [
   "museum read vase --hex",
   "museum read urn --hex",
 ]
+
+test "the museum's pages are where the layout says" with scenarios {
+  with_museum(() => main_host().run_function(() => store.inspect("museum", view => {
+    expect view.file.size() == layout.page_count * page_size
+    expect view.bookkeeping().filter_map(blob => Int(try blob.first_page?.number))
+      == layout.catalog_pages + [layout.page_map]
+
+    for (item, pages) in [("urn", layout.urn_pages), ("vase", layout.vase_pages)] {
+      dossier = view.dossier(item)
+      expect dossier.page_numbers(view.file).list() == pages
+      expect dossier.first_page?.number == pages[0] and dossier.overflow_root?.number == pages[2]
+    }
+  })))
+}
