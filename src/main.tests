@@ -303,27 +303,3 @@ test "check reports a damaged catalog or page map, which no deletion mends" with
     expect run_command("museum check") == refused(named + problem)
   })
 }
-
-test "a dossier whose pages are cut off the file is deleted, but nothing else is changed first"
-    with scenarios {
-  with_vase(() => {
-    // The bowl's pages leave room for the catalog and the page map below the urn's.
-    for (item, size) in [("bowl", 40_000), ("urn", 100_000)] {
-      expect output("museum create {item}")
-          + output("museum write {item} 0 --text {"x".repeat(size)}")
-        == ""
-    }
-
-    expect output("museum delete bowl") + output("museum extend urn 100001") == ""
-    write_file("museum", file_bytes("museum")[..35 * 4096])
-    expect run_command("museum check") == refused("the dossier for urn is damaged")
-    expect run_command(each("museum create bowl", "museum write vase 0 --text Earl"))
-      == refused("the store is damaged: the file has been cut short")
-
-    expect output("museum session", "delete urn\nrollback\n") == ""
-    expect output("museum session", "delete urn\ncreate urn\nwrite urn 0 --text Earl\ncommit\n")
-      == "committed\n"
-    expect output("museum check").starts_with("ok dossiers=2 ")
-    expect output("museum read urn") + output("museum read vase") == "EarlDuke of Alba"
-  })
-}

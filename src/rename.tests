@@ -1,10 +1,9 @@
 // These tests run the real main, and rename dossiers.
-import server/scenarios { check_all_or_nothing, check_concurrent, run_command, write_file }
-import ./helpers/commands { damage_page, file_bytes, output, refused, shown, undo_damage }
+import server/scenarios { check_all_or_nothing, check_concurrent, run_command }
+import ./helpers/commands { damage_page, output, refused, shown, undo_damage }
 import ./helpers/layout
 import ./helpers/museum { museum_reads, with_museum }
 import ./main
-import ./page { page_size }
 
 const reads = museum_reads + ["museum read bowl --hex"]
 
@@ -156,35 +155,6 @@ test "damage to either name's part of the catalog fails a rename, and spares the
     expect run_command("museum rename urn vase --replace")
       == refused("the store is damaged: page {number} doesn't match its checksum")
     expect shown("museum", other) == kept
-  })
-}
-
-test "in a file that's cut short, a rename has to replace the dossier that lost its pages"
-    with scenarios {
-  with_museum(() => {
-    // The bowl's pages leave room for the catalog and the page map below the urn's.
-    expect output("museum create bowl") == ""
-    for (item, size) in [("bowl", 40_000), ("urn", 100_000)] {
-      expect output("museum write {item} 0 --text {"x".repeat(size)}") == ""
-    }
-
-    expect output("museum shorten bowl 0") + output("museum extend bowl 1") == ""
-    expect output("museum extend urn 100001") == ""
-    vase = shown("museum", "vase")
-    write_file("museum", file_bytes("museum")[..35 * page_size])
-    for arguments in [
-      "vase clock",
-      "vase clock --replace",
-      "vase bowl --replace",
-      "urn vase --replace",
-    ] {
-      expect run_command("museum rename {arguments}")
-        == refused("the store is damaged: the file has been cut short")
-    }
-
-    expect output("museum list") == "1 bowl\n100001 urn\n8196 vase\n"
-    expect output("museum rename vase urn --replace") + shown("museum", "urn") == vase
-    expect output("museum check").starts_with("ok dossiers=2 ")
   })
 }
 

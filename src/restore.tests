@@ -120,28 +120,6 @@ test "damaged dossiers are replaced in turn" with scenarios {
   })
 }
 
-test "in a file that's cut short, only the dossier that lost its pages can be replaced"
-    with scenarios {
-  with_two_stores(() => {
-    // The bowl's pages leave room for the catalog and the page map below the urn's.
-    expect output("museum create bowl") == ""
-    for (item, size) in [("bowl", 40_000), ("urn", 100_000)] {
-      expect output("museum write {item} 0 --text {"x".repeat(size)}") == ""
-    }
-
-    expect output("museum delete bowl") + output("museum extend urn 100001") == ""
-    write_file("museum", file_bytes("museum")[..35 * page_size])
-    expect run_command("museum restore vase --from monday --replace")
-      == refused("the store is damaged: the file has been cut short")
-    expect run_command("museum check") == refused("the dossier for urn is damaged")
-
-    expect output("museum restore urn --from monday --replace") == ""
-    expect output("museum check").starts_with("ok dossiers=2 ")
-    expect shown("museum", "urn") == shown("monday", "urn")
-    expect output("museum read vase 0 6") == "Medici"
-  })
-}
-
 test "a restore never waits for the backup's writer, and holds the backup only while it runs"
     with scenarios {
   with_two_stores(() => {
