@@ -9,7 +9,7 @@ import xxh
 import ./page { Damaged, header_pages, page_size }
 
 const primary_at = 0
-const backup_at = page_size
+const secondary_at = page_size
 
 // A copy is the magic, the record's size as a u16, the record, zeros, the serial, and a checksum of
 // all that.
@@ -53,41 +53,42 @@ fn decode(contents: [u8]) -> Header? {
 
 fn read_copy(file: io.File, at: Int) -> Header? { decode(try file.read_exact(at, page_size)) }
 
-data Copies { primary: Header?, backup: Header? }
+data Copies { primary: Header?, secondary: Header? }
 
 // A caller reads them just once, since a copy whose sync failed may change back between two reads.
 fn read_copies(file: io.File) -> Copies {
-  Copies { primary: read_copy(file, primary_at), backup: read_copy(file, backup_at) }
+  Copies { primary: read_copy(file, primary_at), secondary: read_copy(file, secondary_at) }
 }
 
-fn Copies.is_backup_later(self) -> Bool {
-  @backup is some(backup) and (@primary is not some(primary) or backup.serial > primary.serial)
+fn Copies.is_secondary_later(self) -> Bool {
+  @secondary is some(secondary)
+    and (@primary is not some(primary) or secondary.serial > primary.serial)
 }
 
 fn Copies.latest(self) -> Header? {
-  if @is_backup_later() { @backup } else { @primary }
+  if @is_secondary_later() { @secondary } else { @primary }
 }
 
 fn Copies.later_at(self) -> Int {
-  if @is_backup_later() { backup_at } else { primary_at }
+  if @is_secondary_later() { secondary_at } else { primary_at }
 }
 
 fn Copies.earlier_at(self) -> Int {
-  if @is_backup_later() { primary_at } else { backup_at }
+  if @is_secondary_later() { primary_at } else { secondary_at }
 }
 
 // How far apart the serials are, or none unless both copies have the same record. `write_both`
 // leaves 2 after its first write, and 1 after its second.
 fn Copies.gap(self) -> u64? {
   primary = try @primary
-  backup = try @backup
-  if primary.record != backup.record { return none }
-  max(primary.serial, backup.serial) - min(primary.serial, backup.serial)
+  secondary = try @secondary
+  if primary.record != secondary.record { return none }
+  max(primary.serial, secondary.serial) - min(primary.serial, secondary.serial)
 }
 
 spec fn have_both_been_read() -> Bool {
   (any read_copy(_, at) returned _ { at == primary_at })
-    and (any read_copy(_, at) returned _ { at == backup_at })
+    and (any read_copy(_, at) returned _ { at == secondary_at })
 }
 
 // Whether no copy was written after one that has this record.
@@ -102,7 +103,7 @@ spec fn is_latest(record: [u8]) -> Bool {
 // Whether a crash that tears a write here leaves the other copy with the latest record, or with the
 // one that's being written.
 spec fn can_be_spared(at: Int) -> Bool {
-  (at == primary_at or at == backup_at)
+  (at == primary_at or at == secondary_at)
     and if io.File.write_at called {
       last io.File.write_at(_, previous_at, _) returned _ and previous_at != at
     } else {

@@ -37,7 +37,7 @@ test "another kind of file is refused and left alone" {
 test "damage to either copy doesn't bring back an older commit" {
   create_file("store", "old")
   commit("new")
-  io.open_to_write("store").write_at(each(primary_at, backup_at) + record_at, "?")
+  io.open_to_write("store").write_at(each(primary_at, secondary_at) + record_at, "?")
   expect committed() == "new"
 }
 
@@ -57,7 +57,7 @@ test "after a failed write or sync, recovery puts the same record in both copies
 
   record = recover(io.open_to_write("store", create: false))
   Disk.restart(0)
-  expect read_copy(io.open("store"), each(primary_at, backup_at))?.record == record
+  expect read_copy(io.open("store"), each(primary_at, secondary_at))?.record == record
 }
 
 test "a recovery that follows a killed one also puts the same record in both copies for good" {
@@ -74,7 +74,7 @@ test "a recovery that follows a killed one also puts the same record in both cop
   with Fs, Disk, FileInfo, FileControl = edit killed {
     record = recover(io.open_to_write("store"))
     Disk.restart(0)
-    expect read_copy(io.open("store"), each(primary_at, backup_at))?.record == record
+    expect read_copy(io.open("store"), each(primary_at, secondary_at))?.record == record
   }
 }
 
@@ -147,7 +147,7 @@ test "a copy that's left behind at any time never brings back an earlier commit,
     expect possible.has(settled)
 
     // The copy is from just now, or from any time before. Records recur, as real ones can.
-    for at in [primary_at, backup_at] { history.push((at, copy_at(at))) }
+    for at in [primary_at, secondary_at] { history.push((at, copy_at(at))) }
     told = "record {rng.below(5)}"
     publish(file, told)
     (at, earlier) = history[history.size - 1 - rng.below(if n % 2 == 0 { 2 } else { history.size })]
@@ -185,7 +185,7 @@ test "a killed commit that a reader has seen stays, through two power cuts in re
   create_file("store", "old")
   file = io.open_to_write("store")
   _ = recover(file)
-  at = each(primary_at, backup_at)
+  at = each(primary_at, secondary_at)
   earlier = copy_at(at)
   publish(file, "new")
   put_back(at, earlier)
