@@ -165,11 +165,11 @@ test "a backup can skip a damaged part of the catalog, and says so" with scenari
   })
 }
 
-type Flaw = page_map_damaged | page_map_cut_off | header_damaged
+type HarmlessDamage = page_map_damaged | page_map_cut_off | header_damaged
 
 test "damage to the page map or one header copy doesn't matter to a backup" with scenarios {
   with_museum(() => {
-    match each(Flaw.all) {
+    match each(HarmlessDamage.all) {
       :page_map_damaged => damage_page("museum", layout.page_map)
       :page_map_cut_off => write_file("museum", file_bytes("museum")[..layout.page_map * page_size])
       :header_damaged => damage_page("museum", each(layout.header_copies))

@@ -50,6 +50,58 @@ test "a write far past the end takes no data pages for the hole" with scenarios 
   })
 }
 
+test "a deed across two pages is zeroed, cut, extended and backed up" with scenarios {
+  urn = "'Sèvres urn'"
+  scenarios.run(main, autostart: false, files: [("scans/deed", "Duke of Alba, 1802".bytes)], () => {
+    entry = """
+      # A deed across two pages, whose start is then zeroed.
+      create {urn}
+      write {urn} 4090 --file deed
+      stat {urn}
+
+      write {urn} 4090 --hex 000000000000
+      stat {urn}
+      commit
+      read {urn} 4096 99
+      read {urn} 5000
+      """
+    expect output("s init") + output("s --files scans session", entry)
+      == "size=4108 index_levels=1 data_pages=2 index_pages=1\n"
+        + "size=4108 index_levels=1 data_pages=1 index_pages=1\ncommitted\nf Alba, 1802"
+
+    uncommitted = "shorten {urn} 4097\nextend {urn} 4099\nread {urn} 4095 --hex\n"
+    expect run_command("s session", input: uncommitted) == CommandResult {
+      ..refused("the changes after the last commit were discarded"),
+      stdout: "00660000\n",
+    }
+
+    longest = """
+      create vase
+      write vase 9223372036854775806 --text x
+      stat vase
+      commit
+      list
+      write vase 9223372036854775807 --text x
+      commit
+      """
+    too_long = "a dossier can't be longer than 9223372036854775807 bytes"
+    expect run_command("s session", input: longest) == CommandResult {
+      ..refused("the session stopped at line 6\ndossiers: {too_long}"),
+      stdout: "size=9223372036854775807 index_levels=7 data_pages=1 index_pages=7\n"
+        + "committed\n4108 Sèvres urn\n9223372036854775807 vase\n",
+    }
+
+    expect run_command("s --files scans write vase 0 --file ../s")
+      == refused("--file takes a relative path inside the --files folder")
+    two_sources = run_command("s write vase 0 --text a --hex 00")
+    expect two_sources.exit_code == 2 and two_sources.stderr.contains("just one")
+
+    counts = "dossiers=2 data_pages=2 index_pages=8"
+    expect output("s backup --to scans/monday.store") == "copied {counts}\n"
+    expect output("scans/monday.store check") == "ok {counts} bookkeeping_pages=6 free_pages=0\n"
+  })
+}
+
 test "a file is written from the current folder or the one that's named" with scenarios {
   with_vase(() => {
     source = each("--file ./scans/deed", "--files scans --file deed")
@@ -151,6 +203,41 @@ test "a session commits several changes together, and can roll others back" with
   with_vase(() => {
     expect output("museum session", script) == "committed\n12 vase\n44756b65\n"
     expect output("museum list") + output("museum read vase") == "4 urn\n12 vase\nLady of Alba"
+  })
+}
+
+test "a session reads its own changes" with scenarios {
+  scenarios.run(main, autostart: false, () => {
+    make_store("s", "create urn\nwrite urn 0 --text Duke\ncreate vase\nwrite vase 0 --text Alba")
+    changes = """
+      read urn
+      write urn 0 --text Este
+      read urn
+      rollback
+      read urn
+      write urn 0 --text Medici
+      commit
+      read urn
+      read vase
+      delete vase
+      commit
+      list
+      read vase
+      """
+    expect run_command("s session", input: changes) == CommandResult {
+      ..refused("the session stopped at line 13\ndossiers: there's no dossier for vase"),
+      stdout: "DukeEsteDukecommitted\nMediciAlbacommitted\n6 urn\n",
+    }
+  })
+}
+
+test "a session won't write its own store into a dossier" with scenarios {
+  with_vase(() => {
+    script = "read vase 8\nwrite vase 0 --file ./museum\ncommit\n"
+    expect run_command("museum session", input: script) == CommandResult {
+      ..refused("the session stopped at line 2\ndossiers: --file is the store itself"),
+      stdout: "Alba",
+    }
   })
 }
 

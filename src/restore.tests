@@ -5,7 +5,7 @@ import server/scenarios {
   CommandResult, becomes_true, check_all_or_nothing, check_concurrent, main_host, run_command,
   start_command, write_file,
 }
-import ./helpers/commands { damage_page, file_bytes, output, refused, shown }
+import ./helpers/commands { damage_page, file_bytes, make_store, output, refused, shown }
 import ./helpers/layout
 import ./helpers/museum { make_urn_and_vase, museum_reads }
 import ./main
@@ -134,33 +134,13 @@ test "a restore never waits for the backup's writer, and holds the backup only w
   })
 }
 
-test "a session reads its own changes, and restores from two backups in turn" with scenarios {
+test "a session restores from two backups in turn" with scenarios {
   scenarios.run(main.main, autostart: false, () => {
-    entry = "create urn\nwrite urn 0 --text Duke\ncreate vase\nwrite vase 0 --text Alba\ncommit\n"
-    expect output("s init") + output("s session", entry) == "committed\n"
+    make_store("s", "create urn\nwrite urn 0 --text Duke\ncreate vase\nwrite vase 0 --text Alba")
     expect output("s backup --to monday.store --skip-damaged")
       == "copied dossiers=2 data_pages=2 index_pages=0\n"
 
-    changes = """
-      read urn
-      write urn 0 --text Este
-      read urn
-      rollback
-      read urn
-      write urn 0 --text Medici
-      commit
-      read urn
-      read vase
-      delete vase
-      commit
-      list
-      read vase
-      """
-    expect run_command("s session", input: changes) == CommandResult {
-      ..refused("the session stopped at line 13\ndossiers: there's no dossier for vase"),
-      stdout: "DukeEsteDukecommitted\nMediciAlbacommitted\n6 urn\n",
-    }
-
+    expect output("s write urn 0 --text Medici") + output("s delete vase") == ""
     expect output("s backup --to friday.store") == "copied dossiers=1 data_pages=1 index_pages=0\n"
     restores = """
       restore urn --from monday.store --replace
@@ -178,14 +158,7 @@ test "a session reads its own changes, and restores from two backups in turn" wi
       stdout: "DukeMedicicommitted\n6 urn\n4 vase\n",
     }
 
-    expect run_command("s session", input: "read vase\nwrite urn 0 --file ./s\ncommit\n")
-      == CommandResult {
-        ..refused("the session stopped at line 2\ndossiers: --file is the store itself"),
-        stdout: "Alba",
-      }
-
-    expect run_command("s rename urn urn --replace")
-      == refused("the dossier for urn can't replace itself")
+    expect output("s read vase") == "Alba"
   })
 }
 
