@@ -5,7 +5,7 @@ import shlex
 import ./blob { Blob }
 import ./page { Damaged, Unreadable, header_pages, page_size }
 import ./page_map { PageMap }
-import ./store
+import ./reader { Reader }
 
 pub data PageCounts { data_pages: Int = 0, index_pages: Int = 0 }
 
@@ -59,46 +59,44 @@ pub fn count_pages(file: io.File, blobs: [Blob]) -> PageCounts {
 // Fails unless each page that's reached is intact and has one owner, all the others are free, and
 // nothing lies past the end of a dossier.
 pub fn check_store(path: Path) -> Report {
-  store.inspect(path, view => {
-    entries = view.catalog.entries(view.file)
-    var survey = Survey {}, hurt = Map<Text, Flaw>()
-    for (item, dossier) in entries {
-      // A page may fail on any read, so all of a dossier's are made here, where it can be named.
-      flaw = flaw_met_by(() => survey.add(view.file, dossier, shlex.quote(item)))
-      if flaw is some(found) { hurt[item] = found }
-    }
+  reader = Reader.open(path)
+  view = reader.view()
+  entries = view.catalog.entries(view.file)
+  var survey = Survey {}, hurt = Map<Text, Flaw>()
+  for (item, dossier) in entries {
+    // A page may fail on any read, so all of a dossier's are made here, where it can be named.
+    flaw = flaw_met_by(() => survey.add(view.file, dossier, shlex.quote(item)))
+    if flaw is some(found) { hurt[item] = found }
+  }
 
-    if not hurt.is_empty() {
-      var found = DamagedDossiers { items: hurt }
-      read_every_page(view.file, view.page_map) catch e { found.other_failure = "{e}" }
-      fail found
-    }
+  if not hurt.is_empty() {
+    var found = DamagedDossiers { items: hurt }
+    read_every_page(view.file, view.page_map) catch e { found.other_failure = "{e}" }
+    fail found
+  }
 
-    pages = survey.pages
-    for blob in view.bookkeeping() { survey.add(view.file, blob, "its catalog or page map") }
-    if survey.shared_page is some(number) {
-      fail Damaged { problem: "page {number} has two owners" }
-    }
+  pages = survey.pages
+  for blob in view.bookkeeping() { survey.add(view.file, blob, "its catalog or page map") }
+  if survey.shared_page is some(number) { fail Damaged { problem: "page {number} has two owners" } }
 
-    reached = survey.reached
-    marked = PageMap.load(view.file, view.page_map).used_pages(view.file)
-    if not marked.has_all(reached) { fail Damaged { problem: "a page in use is marked as free" } }
-    if not reached.has_all(marked) { fail Damaged { problem: "an unused page isn't free" } }
-    if survey.with_stray_bytes is some(name) {
-      fail Damaged { problem: "there are stray bytes past the end of {name}" }
-    }
+  reached = survey.reached
+  marked = PageMap.load(view.file, view.page_map).used_pages(view.file)
+  if not marked.has_all(reached) { fail Damaged { problem: "a page in use is marked as free" } }
+  if not reached.has_all(marked) { fail Damaged { problem: "an unused page isn't free" } }
+  if survey.with_stray_bytes is some(name) {
+    fail Damaged { problem: "there are stray bytes past the end of {name}" }
+  }
 
-    in_use = header_pages + reached.count()
-    size = view.file.size()
-    if size < in_use * page_size { fail Damaged { problem: "the file has been cut short" } }
+  in_use = header_pages + reached.count()
+  size = view.file.size()
+  if size < in_use * page_size { fail Damaged { problem: "the file has been cut short" } }
 
-    Report {
-      dossiers: entries.size,
-      pages,
-      bookkeeping_pages: in_use - pages.data_pages - pages.index_pages,
-      free_pages: size.ceil_div(page_size) - in_use,
-    }
-  })
+  Report {
+    dossiers: entries.size,
+    pages,
+    bookkeeping_pages: in_use - pages.data_pages - pages.index_pages,
+    free_pages: size.ceil_div(page_size) - in_use,
+  }
 }
 
 // What a check has found in the blobs that it has read so far.

@@ -26,12 +26,13 @@ test "every page of the file is accounted for" {
 }
 
 fn read_vase() -> List<u8> {
-  store.inspect("store", view => view.dossier("vase").read_all(view.file))
+  reader = Reader.open("store")
+  reader.view().dossier("vase").read_all(reader.view().file)
 }
 
 fn expect_right_contents() {
-  deleted = store.inspect("store", view => view.catalog.find(view.file, "deleted"))
-  expect deleted is none
+  is_deleted = not Reader.open("store").view().has("deleted")
+  expect is_deleted
   contents = read_vase()
   expect contents == scan.bytes
 }
@@ -104,7 +105,7 @@ test "an empty store that has lost its second page is reported" {
 test "wherever a file is cut, a check passes just if the pages in use are all still there" {
   if each(true, false) { make_vase_and_free_pages() } else { store.initialize("store") }
   file = io.open_to_write("store")
-  marked = store.inspect("store", view => PageMap.load(file, view.page_map).used_pages(file))
+  marked = PageMap.load(file, Reader.open("store").view().page_map).used_pages(file)
   needed = max(header_pages, (marked.last() else 0) + 1) * page_size
 
   size = each(0..=file.size() / page_size) * page_size + each(0, 1, page_size - 1)

@@ -6,8 +6,10 @@ import ./audit { DamagedDossiers, PageCounts }
 import ./blob { Blob }
 import ./catalog { Catalog }
 import ./draft
+import ./errors { SourceDamaged }
 import ./page { Unreadable }
-import ./store { Reader, SourceDamaged, Store }
+import ./reader { Reader }
+import ./store { Store }
 
 pub data Report { dossiers: Int, pages: PageCounts, left_out: DamagedDossiers }
 

@@ -9,10 +9,13 @@ import ./audit
 import ./backup
 import ./blob { levels_for }
 import ./catalog { Item }
+import ./errors { Moved, Refusal, SourceDamaged }
 import ./index { Offset }
+import ./last_commit { LastCommit }
 import ./page { Damaged }
+import ./reader { View }
 import ./shelf { Shelf }
-import ./store { LastCommit, Moved, Refusal, SourceDamaged, Store, View }
+import ./store { Store }
 
 // A Place is a path that may be anywhere. Only the command line can name one, and not a session.
 pub type Command<Place> =

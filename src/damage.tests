@@ -7,7 +7,8 @@ import ./audit
 import ./helpers/engine { Damage }
 import ./page { page_size }
 import ./page_map { PageMap }
-import ./store { Store, View }
+import ./reader { View }
+import ./store { Store }
 
 with Fs, Disk, FileInfo, FileControl = FakeDisk.new()
 

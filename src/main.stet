@@ -4,12 +4,13 @@ import system
 import ./audit
 import ./backup
 import ./blob { Blob }
-import ./catalog { Catalog }
+import ./catalog { Catalog, Item }
 import ./command { Command, Paths }
 import ./draft
 import ./header
 import ./page_contents { Pages }
 import ./pager { Pager }
+import ./reader { Reader }
 import ./session
 import ./shelf { Shelf }
 import ./store { Store }
@@ -118,16 +119,13 @@ fn run(request: Command<cli.File>, paths: Paths) -> u8 {
       command.commit(edit writer, paths)
     }
     :read(item, offset, length, encoding) => {
-      store.inspect(
-        paths.store,
-        view => command.print_contents(view, item, offset, length, encoding),
-      )
+      reader = Reader.open(paths.store)
+      command.print_contents(reader.view(), item, offset, length, encoding)
     }
 
     // These print after they unlock the store, so that whoever reads them can go on to change it.
-    :list => io.write_stdout(store.inspect(paths.store, command.listing))
-    :stat(item) =>
-      io.write_stdout(store.inspect(paths.store, view => command.statistics(view, item)))
+    :list => io.write_stdout(listing_of(paths.store))
+    :stat(item) => io.write_stdout(statistics_of(paths.store, item))
     :check => io.write_stdout(command.describe_report(audit.check_store(paths.store)))
     :backup(destination) => {
       report = backup.make(paths.store, destination.to.path(), destination.skip_damaged)
@@ -138,6 +136,12 @@ fn run(request: Command<cli.File>, paths: Paths) -> u8 {
   }
 
   0
+}
+
+fn listing_of(path: Path) -> Text { command.listing(Reader.open(path).view()) }
+
+fn statistics_of(path: Path, item: Item) -> Text {
+  command.statistics(Reader.open(path).view(), item)
 }
 
 fn name_damaged(found: audit.DamagedDossiers) {

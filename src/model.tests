@@ -6,8 +6,10 @@ import system { FakeDisk }
 import ./audit
 import ./backup
 import ./command { Command, Paths, Restoration }
+import ./errors { Refusal }
+import ./reader { Reader, View }
 import ./shelf { Shelf }
-import ./store { Refusal, Store, View }
+import ./store { Store }
 
 with Fs, Disk, FileInfo, FileControl = FakeDisk.new()
 
@@ -218,7 +220,7 @@ fn take_step(take writer: Store, edit model: Model, step: Step, serial: Int) -> 
     }
     :lose_power_in_commit(after_changes, seed) => {
       is_done = commit_until_power_fails(writer, after_changes, seed)
-      if is_done or store.inspect("store", view => agrees(view, model.pending)) {
+      if is_done or agrees(Reader.open("store").view(), model.pending) {
         model.committed = model.pending
       }
 
@@ -297,7 +299,7 @@ fn check_history(steps: [Step]) {
 
   // Whatever came after it, each backup has just the commit that it was made from.
   for name, dossiers in model.backups {
-    expect store.inspect("./{name}", view => agrees(view, dossiers))
+    expect agrees(Reader.open("./{name}").view(), dossiers)
     expect audit.check_store("./{name}").free_pages == 0
   }
 }

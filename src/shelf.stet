@@ -3,7 +3,8 @@
 import io
 import ./blob { Blob }
 import ./catalog { Catalog, Item }
-import ./store { LastCommit, Refusal }
+import ./errors { Refusal }
+import ./last_commit { LastCommit }
 
 pub type Shelf { by_file: Map<(Int, Int), Known> }  // by device and inode
 

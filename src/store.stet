@@ -1,142 +1,21 @@
-// The engine's interface: a file of dossiers, which has one writer or any number of readers at a
-// time. The others wait for their turn.
-import bitset { BitSet }
-import bytes { Bytes }
+// The writer, which changes a store's dossiers and commits them. A store has one writer or any
+// number of readers at a time, and the others wait for their turn. reader.stet has the readers.
+import bytes
 import io
-import shlex
 import ./blob { Blob }
 import ./catalog { Catalog, Item }
+import ./errors { Moved, Refusal, SourceDamaged }
 import ./header
 import ./index { Offset }
+import ./last_commit { CommitRecord }
 import ./page { Damaged }
 import ./page_contents { Pages }
 import ./page_map { PageMap, marks }
 import ./pager { Pager }
-
-data CommitRecord { catalog: Blob = Blob {}, page_map: Blob = Blob {} }
-CommitRecord is Bytes { is_saved = true }
-
-fn CommitRecord.decode(saved: [u8]) -> CommitRecord {
-  bytes.try_decode<CommitRecord>(saved) else fail Damaged { problem: "its header can't be read" }
-}
-
-// A call that's refused changes nothing.
-pub type Refusal =
-  | missing(item: Text)
-  | exists(item: Text)
-  | replaces_itself(item: Text)
-  | would_grow(item: Text, size: Int)
-  | would_shrink(item: Text, size: Int)
-  | too_long
-
-pub Refusal is Shown {
-  fn text(self) -> Text {
-    match self {
-      :missing(item) => "there's no dossier for {shlex.quote(item)}"
-      :exists(item) => "there's already a dossier for {shlex.quote(item)}"
-      :replaces_itself(item) => "the dossier for {shlex.quote(item)} can't replace itself"
-      :would_grow(item, size) => "that wouldn't shorten {shlex.quote(item)}, whose size is {size}"
-      :would_shrink(item, size) => "that wouldn't extend {shlex.quote(item)}, whose size is {size}"
-      :too_long => "a dossier can't be longer than {Int.max_value()} bytes"
-    }
-  }
-}
-
-// The damage is in the store that a dossier was being copied from.
-pub data SourceDamaged { damage: Damaged }
-
-pub SourceDamaged is Shown {
-  fn text(self) -> Text { "{@damage}" }
-}
-
-// The store's name no longer leads to the file that the writer opened.
-pub data Moved {}
-
-pub Moved is Shown {
-  fn text(self) -> Text { "the store was moved or replaced, so nothing was committed" }
-}
+import ./reader { View }
 
 // Makes an empty store, unless something has that name already.
 pub fn initialize(path: Path) { header.create_file(path, bytes.encode(CommitRecord {})) }
-
-// What can be read: the last commit, with a writer's own changes since.
-pub data View { file: read io.File, catalog: read Catalog, page_map: Blob }
-
-// A store's last commit, of which only the header has been read. Writers wait until it's dropped.
-pub data LastCommit { file: io.File, catalog: Blob, page_map: Blob }
-
-// Fails with `busy` if a writer still has the store after `wait`.
-pub fn LastCommit.open(path: Path, wait: Duration) -> LastCommit {
-  claim before io.File.sync(_) { io.File.lock returned _ }
-  claim before header.last_record(_) { io.File.lock returned _ }
-  claim if succeeds { io.File.sync called }
-
-  file = io.open(path)
-  file.lock(wait, shared: true)
-
-  // If the last writer was killed, its header may only be in memory. A disk that can't be written
-  // or synced at all has nothing waiting there.
-  file.sync() catch io.Error { reason: :read_only | :invalid | :unsupported, .. } {}
-
-  record = CommitRecord.decode(header.last_record(file))
-  LastCommit { file, catalog: record.catalog, page_map: record.page_map }
-}
-
-// Reads the last commit, and never writes to the file. Writers wait until it's dropped.
-pub type Reader { file: io.File, catalog: Catalog, page_map: Blob }
-
-// Waits for its turn.
-pub fn Reader.open(path: Path) -> Reader {
-  LastCommit { file, catalog: saved, page_map } = LastCommit.open(path, forever)
-  catalog = Catalog.load(file, saved)
-  Reader { file, catalog, page_map }
-}
-
-pub fn Reader.view(self) -> View { View { file: @file, catalog: @catalog, page_map: @page_map } }
-
-// Waits for its turn, and is a reader while `look` runs.
-pub fn inspect<T: Owned, E>(path: Path, look: fn(View) -> T fails E) -> T {
-  reader = Reader.open(path)
-  look(reader.view())
-}
-
-pub fn View.has(self, item: Item) -> Bool { @catalog.find(@file, item) is not none }
-
-pub fn View.dossier(self, item: Item) -> Blob {
-  @catalog.find(@file, item) else fail Refusal.missing(item)
-}
-
-// The blobs that the catalog and the page map are saved in.
-pub fn View.bookkeeping(self) -> List<Blob> { @catalog.own_blobs() + [@page_map] }
-
-// Every page that a dossier, the catalog or the page map reaches. It reads no dossier's data pages.
-fn View.reached_pages(self) -> BitSet {
-  claim every pages: Pages {
-    if succeeds and pages.agree() {
-      last Catalog.entries returned entries and every n: Int {
-        result.has(n) == reaches(entries.map(entry => entry.1) + @bookkeeping(), pages, n)
-      }
-    }
-  }
-
-  blobs = @catalog.entries(@file).map(entry => entry.1) + @bookkeeping()
-  var reached = BitSet.new()
-  for done, blob in blobs {
-    invariant every pages: Pages {
-      if pages.agree() {
-        every n: Int { reached.has(n) == reaches(blobs[..done], pages, n) }
-      }
-    }
-
-    blob.add_pages_to(@file, edit reached)
-  }
-
-  reached
-}
-
-spec fn reaches(blobs: [Blob], pages: Pages, number: Int) -> Bool {
-  any blob in blobs { blob.links_to(pages, number) > 0 }
-}
 
 // A writer. Dropping it discards the changes since its last commit.
 pub type Store {

@@ -2,6 +2,7 @@ import bitset { BitSet }
 import system { FakeDisk }
 import ./audit
 import ./page { Link, Unreadable, header_pages, page_size }
+import ./reader { Reader }
 
 with Fs, Disk, FileInfo, FileControl = FakeDisk.new()
 
@@ -14,19 +15,24 @@ fn store_with_vase() -> Store {
   store
 }
 
-fn View.text_of(self, item: Item) -> Text { @dossier(item).read_all(@file).utf8_lossy() }
+fn Store.text_of(self, item: Item) -> Text {
+  @view().dossier(item).read_all(@pager.file).utf8_lossy()
+}
+
+fn committed_text_of(item: Item) -> Text {
+  reader = Reader.open("store")
+  reader.view().dossier(item).read_all(reader.view().file).utf8_lossy()
+}
 
 test "a writer sees its own changes, and they vanish unless it commits" {
   var store = store_with_vase()
   store.write("vase", 0, "Earl")
   store.create("urn")
-  expect store.view().text_of("vase") == "Earl"
+  expect store.text_of("vase") == "Earl"
   _ = take store
 
-  inspect("store", view => {
-    expect view.text_of("vase") == "Duke"
-    expect view.dossier("urn") fails Refusal.missing("urn")
-  })
+  expect committed_text_of("vase") == "Duke"
+  expect committed_text_of("urn") fails Refusal.missing("urn")
 }
 
 test "a dossier that's deleted and made again has none of its old contents" {
@@ -36,7 +42,7 @@ test "a dossier that's deleted and made again has none of its old contents" {
 
   store.create("vase")
   store.write("vase", 3, "!")
-  expect store.view().text_of("vase") == "\0\0\0!"
+  expect store.text_of("vase") == "\0\0\0!"
 }
 
 test "a refusal changes nothing, and the writer can go on" {
@@ -51,7 +57,7 @@ test "a refusal changes nothing, and the writer can go on" {
   expect store.write("vase", Int.max_value(), "x") fails Refusal.too_long
 
   store.commit()
-  expect store.view().text_of("vase") == "Duke"
+  expect store.text_of("vase") == "Duke"
 }
 
 test "a write that fills the disk ends the writer, and spoils nothing" {
@@ -62,7 +68,7 @@ test "a write that fills the disk ends the writer, and spoils nothing" {
   expect store.is_half_changed and io.read("store").size == size
   _ = take store
 
-  expect Store.open("store").view().text_of("vase") == "Duke"
+  expect Store.open("store").text_of("vase") == "Duke"
   expect io.read("store").size == size
 }
 
@@ -79,17 +85,17 @@ test "a deletion that finds the disk full leaves the store whole" {
   expect store.commit() fails io.Error { reason: :full, .. }
   _ = take store
 
-  expect inspect("store", view => view.text_of("vase")) == "Duke"
+  expect committed_text_of("vase") == "Duke"
   expect audit.check_store("store").dossiers == 2
 }
 
 test "a store can be read on a disk that can't be synced, but not past a sync that fails" {
   _ = store_with_vase()
   Disk.sync_yielding.answer_next(:failed(each(:read_only, :invalid, :unsupported)))
-  expect inspect("store", view => view.text_of("vase")) == "Duke"
+  expect committed_text_of("vase") == "Duke"
 
   Fs.failing_syncs = 1
-  expect inspect("store", view => view.text_of("vase")) fails io.Error { .. }
+  expect committed_text_of("vase") fails io.Error { .. }
 }
 
 test "a header whose record can't be read is reported, and the file keeps its pages" {
@@ -187,9 +193,11 @@ fn store_whose_map(change: MapChange) -> Store {
 }
 
 // The size of the page map, and all that the dossiers hold.
-fn View.summary(self) -> (Int, List<(Text, Text)>) {
-  entries = @catalog.entries(@file)
-  (@page_map.size, entries.map(((item, dossier)) => (item, dossier.read_all(@file).utf8_lossy())))
+fn summary(view: View) -> (Int, List<(Text, Text)>) {
+  texts = view.catalog.entries(view.file)
+    .map(((item, dossier)) => { (item, dossier.read_all(view.file).utf8_lossy()) })
+
+  (view.page_map.size, texts)
 }
 
 test "a commit is all there or all gone, wherever it fails, when the page map has two pages" {
@@ -197,8 +205,8 @@ test "a commit is all there or all gone, wherever it fails, when the page map ha
   run_as_written()  // The tests above try damaged arguments, on far smaller files.
   change = each(MapChange.all)
   var store = store_whose_map(change)
-  (old_map_size, old_dossiers) = inspect_unlocked()
-  new_dossiers = store.view().summary().1
+  (old_map_size, old_dossiers) = summary_of_last_commit()
+  new_dossiers = summary(store.view()).1
   new_map_size = if change is :shrinks { page_size } else { 2 * page_size }
   expect old_map_size == if change is :grows { page_size } else { 2 * page_size }
 
@@ -223,27 +231,27 @@ test "a commit is all there or all gone, wherever it fails, when the page map ha
   if is_power_cut { Disk.restart(each(0, 1, 2 + after_changes)) }
   expect is_done or after_changes < 14
 
-  found = inspect("store", view => view.summary())
+  found = summary(Reader.open("store").view())
   expect found == (new_map_size, new_dossiers)
     or (not is_done and found == (old_map_size, old_dossiers))
   _ = audit.check_store("store")
 
   // The next writer takes the pages that the map's second page has as free, and spoils no dossier.
   var next = Store.open("store")
-  expect next.view().summary() == found
+  expect summary(next.view()) == found
   skip_low_pages(edit next)
   next.create("wax seal")
   next.write("wax seal", 0, "x".repeat(40_000))
   next.commit()
-  expect next.view().summary().1 == found.1 + [("wax seal", "x".repeat(40_000))]
+  expect summary(next.view()).1 == found.1 + [("wax seal", "x".repeat(40_000))]
   _ = take next
   _ = audit.check_store("store")
 }
 
 // Summarizes the last commit while a writer has the store.
-fn inspect_unlocked() -> (Int, List<(Text, Text)>) {
+fn summary_of_last_commit() -> (Int, List<(Text, Text)>) {
   file = io.open("store")
   record = CommitRecord.decode(header.last_record(file))
   catalog = Catalog.load(file, record.catalog)
-  View { file, catalog, page_map: record.page_map }.summary()
+  summary(View { file, catalog, page_map: record.page_map })
 }

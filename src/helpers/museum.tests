@@ -2,7 +2,7 @@
 import server/scenarios { main_host }
 import ../main
 import ../page { page_size }
-import ../store
+import ../reader { Reader }
 import ./commands { make_store }
 import ./layout
 
@@ -31,7 +31,9 @@ pub const museum_reads: List<Text> = [
 ]
 
 test "the museum's pages are where the layout says" with scenarios {
-  with_museum(() => main_host().run_function(() => store.inspect("museum", view => {
+  with_museum(() => main_host().run_function(() => {
+    reader = Reader.open("museum")
+    view = reader.view()
     expect view.file.size() == layout.page_count * page_size
     expect view.bookkeeping().filter_map(blob => Int(try blob.first_page?.number))
       == layout.catalog_pages + [layout.page_map]
@@ -41,5 +43,5 @@ test "the museum's pages are where the layout says" with scenarios {
       expect dossier.page_numbers(view.file).list() == pages
       expect dossier.first_page?.number == pages[0] and dossier.overflow_root?.number == pages[2]
     }
-  })))
+  }))
 }
