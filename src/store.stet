@@ -102,6 +102,11 @@ pub fn Store.in_empty_file(take file: io.File) -> Store {
 pub fn Store.view(self) -> View {
   require not @is_half_changed
 
+  @view_during_change()
+}
+
+// Only for a change that knows its catalog to agree with the pages, though it hasn't ended yet.
+fn Store.view_during_change(self) -> View {
   View { file: @pager.file, catalog: @catalog, page_map: @page_map.blob }
 }
 
@@ -158,7 +163,8 @@ pub fn Store.write(edit self, item: Item, at: Offset, data: [u8]) {
   }
 
   if data.size > Int.max_value() - at { fail Refusal.too_long }
-  @change(item, (edit dossier, edit pager) => dossier.write(edit pager, at, data))
+  current = @view().dossier(item)
+  @change(item, current, (edit dossier, edit pager) => dossier.write(edit pager, at, data))
 }
 
 pub fn Store.shorten(edit self, item: Item, size: Offset) {
@@ -177,9 +183,9 @@ pub fn Store.shorten(edit self, item: Item, size: Offset) {
       }
   }
 
-  current = @view().dossier(item).size
-  if size > current { fail Refusal.would_grow(item, current) }
-  @change(item, (edit dossier, edit pager) => dossier.shorten(edit pager, size))
+  current = @view().dossier(item)
+  if size > current.size { fail Refusal.would_grow(item, current.size) }
+  @change(item, current, (edit dossier, edit pager) => dossier.shorten(edit pager, size))
 }
 
 pub fn Store.extend(edit self, item: Item, size: Offset) {
@@ -197,9 +203,9 @@ pub fn Store.extend(edit self, item: Item, size: Offset) {
       }
   }
 
-  current = @view().dossier(item).size
-  if size < current { fail Refusal.would_shrink(item, current) }
-  @change(item, (edit dossier, edit pager) => dossier.extend(edit pager, size))
+  current = @view().dossier(item)
+  if size < current.size { fail Refusal.would_shrink(item, current.size) }
+  @change(item, current, (edit dossier, edit pager) => dossier.extend(edit pager, size))
 }
 
 // Gives an item that has no dossier a copy of one that's in another store's file.
@@ -225,18 +231,11 @@ pub fn Store.copy_in(edit self, item: Item, source: io.File, original: Blob) {
   claim if Blob.copy_to called { @is_half_changed == fails }
 
   if @view().has(item) { fail Refusal.exists(item) }
-
-  @is_half_changed = true
-  dossier = original.copy_to(source, edit @pager) catch e {
-    @pager.roll_back()  // Otherwise a dossier that's too large would leave the disk full.
-    match e {
-      Damaged(damage) => fail SourceDamaged { damage }
-      else => fail e
+  @change(item, Blob {}, (edit dossier, edit pager) => {
+    dossier = original.copy_to(source, edit pager) catch Damaged(damage) {
+      fail SourceDamaged { damage }
     }
-  }
-
-  @catalog.put(@pager.file, item, dossier)
-  @is_half_changed = false
+  })
 }
 
 // This works even if the dossier's pages are damaged.
@@ -288,8 +287,7 @@ pub fn Store.delete(edit self, item: Item) {
 // Finds the pages that a damaged index hid, as those that nothing else reaches. If another index is
 // damaged too, any of them could be below that one, so they wait until its dossier is deleted.
 fn Store.release_unreached(edit self) {
-  view = View { file: @pager.file, catalog: @catalog, page_map: @page_map.blob }
-  reached = view.reached_pages() catch Damaged(_) { return }
+  reached = @view_during_change().reached_pages() catch Damaged(_) { return }
   @pager.release_all_but(reached)
 }
 
@@ -417,11 +415,12 @@ pub fn Store.roll_back(edit self) {
   @pager.roll_back()
 }
 
-fn Store.change<E>(edit self, item: Item, apply: fn(edit Blob, edit Pager) fails E) {
-  var dossier = @view().dossier(item)
+// Files what `apply` makes of `current` under the item's name.
+fn Store.change<E>(edit self, item: Item, current: Blob, apply: fn(edit Blob, edit Pager) fails E) {
+  var dossier = current
   @is_half_changed = true
   apply(edit dossier, edit @pager) catch e {
-    @pager.roll_back()  // Otherwise a write that's too large would leave the disk full.
+    @pager.roll_back()  // Otherwise a change that's too large would leave the disk full.
     fail e
   }
 
