@@ -61,7 +61,7 @@ pub fn count_pages(file: io.File, blobs: [Blob]) -> PageCounts {
 pub fn check_store(path: Path) -> Report {
   reader = Reader.open(path)
   view = reader.view()
-  entries = view.catalog.entries(view.file)
+  entries = view.entries()
   var survey = Survey {}, hurt = Map<Text, Flaw>()
   for (item, dossier) in entries {
     // A page may fail on any read, so all of a dossier's are made here, where it can be named.

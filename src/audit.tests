@@ -26,13 +26,13 @@ test "every page of the file is accounted for" {
 }
 
 fn read_vase() -> List<u8> {
-  reader = Reader.open("store")
-  reader.view().dossier("vase").read_all(reader.view().file)
+  var reader = Reader.open("store")
+  reader.dossier("vase").read_all(reader.file)
 }
 
 fn expect_right_contents() {
-  is_deleted = not Reader.open("store").view().has("deleted")
-  expect is_deleted
+  items = Reader.open("store").view().entries().map(entry => entry.0)
+  expect not items.has("deleted")
   contents = read_vase()
   expect contents == scan.bytes
 }

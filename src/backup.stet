@@ -97,7 +97,7 @@ fn fill(take file: io.File, source: io.File, entries: [(Text, Blob)]) -> PageCou
   writer.commit()
 
   view = writer.view()
-  audit.count_pages(view.file, view.catalog.entries(view.file).map(entry => entry.1))
+  audit.count_pages(view.file, view.entries().map(entry => entry.1))
 }
 
 // The copy may not get the store's group, so it's private unless everyone can read the store.

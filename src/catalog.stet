@@ -4,6 +4,7 @@ import bytes { Bytes }
 import io
 import xxh
 import ./blob { Blob }
+import ./errors { Refusal }
 import ./page { Damaged, Unreadable }
 import ./pager { Pager }
 
@@ -23,11 +24,21 @@ Directory is Bytes { is_saved = true }
 pub type Catalog {
   pub readonly blob: Blob,  // where the directory is saved
   directory: Directory,
-  unsaved: Map<u8, Bucket> = Map(),  // the buckets that have changed
-  kept: Map<u8, Bucket> = Map(),     // others that are in memory, just as they're saved
+  in_memory: Map<u8, Bucket> = Map(),  // each bucket that has been searched or changed
+  unsaved: Set<u8> = Set(),            // those of them that have changed
 }
-  // So a save or a rollback leaves no kept bucket out of date.
-  claim every number: u8 { not (@kept.has(number) and @unsaved.has(number)) }
+  claim every number: u8 {
+    if @unsaved.has(number) { @in_memory.has(number) }
+  }
+
+// Whether it differs from what it was only by having read more buckets.
+pub spec fn Catalog.is_unchanged_from(self, before: Catalog) -> Bool {
+  identical(self, Catalog { ..before, in_memory: @in_memory }) and every number: u8 {
+    if before.in_memory.has(number) {
+      identical(@in_memory.get(number), before.in_memory.get(number))
+    }
+  }
+}
 
 // This is part of the file's format.
 fn bucket_of(name: Str) -> u8 { u8.wrap(xxh.xxh64(name)) }
@@ -40,20 +51,21 @@ pub fn Catalog.load(file: io.File, blob: Blob) -> Catalog {
   Catalog { blob, directory }
 }
 
-pub fn Catalog.find(self, file: io.File, item: Item) -> Blob? {
-  number = bucket_of(item)
-  if @unsaved.get(number) is some(bucket) { return bucket.dossiers.get(item) }
-  if @kept.get(number) is some(bucket) { return bucket.dossiers.get(item) }
-  @load_bucket(file, number).dossiers.get(item)
+pub fn Catalog.find(edit self, file: io.File, item: Item) -> Blob? {
+  claim @is_unchanged_from(old self)
+
+  @bucket(file, bucket_of(item)).dossiers.get(item)
 }
 
-// A bucket grows with the store, and `find` reads all of one that isn't in memory. So whoever may
-// look up many items calls this before each.
-pub fn Catalog.keep_bucket_of(edit self, file: io.File, item: Item) {
-  number = bucket_of(item)
-  if not @unsaved.has(number) and not @kept.has(number) {
-    @kept[number] = @load_bucket(file, number)
-  }
+pub fn Catalog.dossier(edit self, file: io.File, item: Item) -> Blob {
+  @find(file, item) else fail Refusal.missing(item)
+}
+
+// A bucket grows with the store, so it's read just once for all the items that are in it.
+fn Catalog.bucket(edit self, file: io.File, number: u8) -> edit Bucket
+    fails Damaged | Unreadable | io.Error {
+  if not @in_memory.has(number) { @in_memory[number] = @load_bucket(file, number) }
+  @in_memory[number]
 }
 
 // Every item's name and dossier, in order of name.
@@ -86,8 +98,10 @@ pub fn Catalog.salvage(self, file: io.File) -> (List<(Text, Blob)>, Damaged?) {
   (found, first_damage)
 }
 
+// A listing goes to the disk for each saved bucket, even one that's in memory, so that it meets any
+// damage that's there by now. It keeps none, since that would hold the whole catalog twice over.
 fn Catalog.add_entries(self, file: io.File, number: u8, edit found: List<(Text, Blob)>) {
-  bucket = @unsaved.get(number) else @load_bucket(file, number)
+  bucket = if @unsaved.has(number) { @in_memory[number] } else { @load_bucket(file, number) }
   for name, dossier in bucket.dossiers { found.push((name, dossier)) }
 }
 
@@ -95,40 +109,53 @@ fn Catalog.add_entries(self, file: io.File, number: u8, edit found: List<(Text, 
 pub fn Catalog.own_blobs(self) -> List<Blob> { @directory.buckets.values() + [@blob] }
 
 pub fn Catalog.put(edit self, file: io.File, item: Item, dossier: Blob) {
-  @change_bucket(file, item, (edit bucket) => bucket.dossiers[item] = dossier)
+  number = bucket_of(item)
+  @bucket(file, number).dossiers[item] = dossier
+  @unsaved.add(number)
 }
 
 pub fn Catalog.remove(edit self, file: io.File, item: Item) {
-  @change_bucket(file, item, (edit bucket) => _ = bucket.dossiers.swap_remove(item))
+  number = bucket_of(item)
+  _ = @bucket(file, number).dossiers.swap_remove(item)
+  @unsaved.add(number)
 }
 
 pub fn Catalog.has_changes(self) -> Bool { not @unsaved.is_empty() }
 
-pub fn Catalog.roll_back(edit self) { @unsaved.clear() }
+pub fn Catalog.roll_back(edit self) {
+  claim @has_forgotten_changes_of(old self)
+
+  @forget_unsaved()
+}
 
 pub fn Catalog.save(edit self, edit pager: Pager) {
   claim if succeeds { not @has_changes() }
+  claim if succeeds { @has_forgotten_changes_of(old self) }
 
   if not @has_changes() { return }
 
-  for number, bucket in @unsaved {
+  for number in @unsaved {
+    bucket = @in_memory[number]
     contents: List<u8> = if bucket.dossiers.is_empty() { [] } else { bytes.encode(bucket) }
     @directory.buckets.get_or_insert(number, Blob {}).replace_all(edit pager, contents)
   }
 
-  @unsaved.clear()
+  @forget_unsaved()
   @directory.buckets.retain((_, saved) => saved.size > 0)
   contents: List<u8> = if @directory.buckets.is_empty() { [] } else { bytes.encode(@directory) }
   @blob.replace_all(edit pager, contents)
 }
 
-fn Catalog.change_bucket(edit self, file: io.File, item: Item, change: fn(edit Bucket)) {
-  number = bucket_of(item)
-  if not @unsaved.has(number) {
-    @unsaved[number] = @kept.swap_remove(number) else @load_bucket(file, number)
+// So a save or a rollback leaves no bucket in memory that's out of date.
+spec fn Catalog.has_forgotten_changes_of(self, before: Catalog) -> Bool {
+  every number: u8 {
+    if before.unsaved.has(number) { not @in_memory.has(number) }
   }
+}
 
-  change(edit @unsaved[number])
+fn Catalog.forget_unsaved(edit self) {
+  for number in @unsaved { _ = @in_memory.swap_remove(number) }
+  @unsaved.clear()
 }
 
 fn Catalog.load_bucket(self, file: io.File, number: u8) -> Bucket {

@@ -1,5 +1,5 @@
 import system { FakeDisk }
-import ./helpers/engine { empty_pager }
+import ./helpers/engine { Damage, empty_pager }
 
 with Fs, Disk, FileInfo, FileControl = FakeDisk.new()
 
@@ -41,6 +41,18 @@ test "a name may be longer than a page, and removing it gives every page back" {
 
   catalog.save(edit pager)
   expect pager.space.used.is_empty()
+}
+
+test "a bucket that has been searched stays in memory, but a listing reads it again" {
+  var pager = empty_pager()
+  var catalog = Catalog.load(pager.file, Blob {})
+  catalog.put(pager.file, "vase", Blob { size: 4 })
+  catalog.save(edit pager)
+  expect catalog.find(pager.file, "vase") == Blob { size: 4 }
+
+  Damage.flipped_byte.apply_to_page((try catalog.own_blobs()[0].first_page).number)
+  expect catalog.find(pager.file, "vase") == Blob { size: 4 }
+  expect catalog.entries(pager.file) fails Damaged { .. }
 }
 
 test "a directory or a bucket that isn't one is reported" {

@@ -7,7 +7,7 @@ import shlex
 import system
 import ./audit
 import ./backup
-import ./blob { levels_for }
+import ./blob { Blob, levels_for }
 import ./catalog { Item }
 import ./errors { Moved, Refusal, SourceDamaged }
 import ./index { Offset }
@@ -98,13 +98,13 @@ pub fn perform<Place>(
     }
     :restore(item, restoration) => restore(edit writer, edit shelf, item, restoration, paths)
     :read(item, offset, length, encoding) => {
-      writer.keep_bucket_of(item)
-      print_contents(writer.view(), item, offset, length, encoding)
+      dossier = writer.dossier(item)
+      print_contents(writer.file(), dossier, offset, length, encoding)
     }
     :list => io.write_stdout(listing(writer.view()))
     :stat(item) => {
-      writer.keep_bucket_of(item)
-      io.write_stdout(statistics(writer.view(), item))
+      dossier = writer.dossier(item)
+      io.write_stdout(statistics(writer.file(), dossier))
     }
     :init | :check | :backup(_) | :session =>
       fail error.other("that command can't run in a session")
@@ -204,7 +204,7 @@ fn restore(
     fail error.other("--from is the store itself")
   }
 
-  has_dossier = writer.view().has(item)
+  has_dossier = writer.has(item)
   if has_dossier and not restoration.replace { fail Refusal.exists(item) }
 
   // If this waited, two stores that were restoring from each other would both wait for ever.
@@ -232,17 +232,16 @@ BadBackup is Shown {
 
 // Prints whatever part of the range lies inside the dossier.
 pub fn print_contents(
-  view: View,
-  item: Item,
+  file: io.File,
+  dossier: Blob,
   offset: Offset?,
   length: Offset?,
   encoding: Encoding,
 ) {
-  dossier = view.dossier(item)
   var at = min(offset else 0, dossier.size)
   end = at + min(length else dossier.size, dossier.size - at)
   while at < end {
-    data = dossier.read(view.file, at, min(end - at, chunk_size))
+    data = dossier.read(file, at, min(end - at, chunk_size))
     if encoding.hex { io.write_stdout(codec.hex(data)) } else { io.write_stdout(data) }
     at += data.size
   }
@@ -252,13 +251,12 @@ pub fn print_contents(
 
 pub fn listing(view: View) -> Text {
   var text = ""
-  for (name, dossier) in view.catalog.entries(view.file) { text.add("{dossier.size} {name}\n") }
+  for (name, dossier) in view.entries() { text.add("{dossier.size} {name}\n") }
   text
 }
 
-pub fn statistics(view: View, item: Item) -> Text {
-  dossier = view.dossier(item)
-  pages = audit.count_pages(view.file, [dossier])
+pub fn statistics(file: io.File, dossier: Blob) -> Text {
+  pages = audit.count_pages(file, [dossier])
   "size={dossier.size} index_levels={levels_for(dossier.size)} {describe_pages(pages)}\n"
 }
 

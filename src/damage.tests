@@ -31,9 +31,9 @@ fn add_dossier(edit writer: Store, edit rng: random.Rng, item: Str) {
 }
 
 // Chooses about this many in a hundred of a dossier's pages to be damaged.
-fn survey(view: View, edit rng: random.Rng, item: Str, percent: Int) -> Known {
+fn survey(edit writer: Store, edit rng: random.Rng, item: Str, percent: Int) -> Known {
   var known = Known {}, hidden_below = 0
-  view.dossier(item).each_page(view.file, (link, level) => {
+  writer.dossier(item).each_page(writer.file(), (link, level) => {
     known.pages.add(link.number)
 
     // A page comes just before those that are below it. The first page is below none.
@@ -52,7 +52,7 @@ fn make_damaged_store(edit rng: random.Rng) -> Map<Text, Known> {
   var writer = Store.open("store"), dossiers = Map<Text, Known>()
   for item in ["vase", "bowl54", "an urn", "clock", "Sèvres"] {
     add_dossier(edit writer, edit rng, item)
-    dossiers[item] = survey(writer.view(), edit rng, item, [0, 10, 40, 100][rng.below(4)])
+    dossiers[item] = survey(edit writer, edit rng, item, [0, 10, 40, 100][rng.below(4)])
   }
 
   writer.commit()
@@ -138,12 +138,12 @@ test "damaged dossiers are deleted in any order, and free their own pages and no
     expect contents_of(must_be_kept) == kept
 
     for item in added {
-      left[item] = survey(writer.view(), edit rng, item, 0)
+      left[item] = survey(edit writer, edit rng, item, 0)
       must_be_kept.add_all(left[item].pages)
     }
 
     view = writer.view()
-    expect view.catalog.entries(view.file).map(entry => entry.0) == left.keys().sorted()
+    expect view.entries().map(entry => entry.0) == left.keys().sorted()
     expect used.has_all(must_be_kept) and not used.has_any(must_be_freed)
     if left.all((_, known) => known.hidden.is_empty()) { expect must_be_kept.has_all(used) }
 
@@ -169,7 +169,7 @@ test "wherever a cut falls among the dossiers' pages, deleting those that it hur
   for item in items { writer.extend(item, 9001) }
   writer.commit()
 
-  var dossiers = Map.of(items, item => (item, survey(writer.view(), edit rng, item, 0)))
+  var dossiers = Map.of(items, item => (item, survey(edit writer, edit rng, item, 0)))
   _ = take writer
   (urn_first, pages_each) = (13, 4)  // The dossiers' pages lie in a row from the urn's first.
   cut = urn_first + each(0..items.size * pages_each)
@@ -201,14 +201,18 @@ test "a damaged dossier is deleted even if another part of the catalog can't be 
   }
 
   writer.commit()
-  view = writer.view()
-  vase = view.dossier("vase").page_numbers(view.file)
-  Damage.flipped_byte.apply_to_page((try view.dossier("urn").overflow_root).number)
-  Damage.flipped_byte.apply_to_page((try view.catalog.own_blobs()[1].first_page).number)
-  expect view.dossier("vase") fails page.Damaged { .. }
+  vase = writer.dossier("vase").page_numbers(writer.file())
+  urn_index = try writer.dossier("urn").overflow_root
+  vase_bucket = try writer.view().catalog.own_blobs()[1].first_page
+  for link in [urn_index, vase_bucket] { Damage.flipped_byte.apply_to_page(link.number) }
+
+  // That writer has the vase's bucket in memory.
+  _ = take writer
+  writer = Store.open("store")
+  expect writer.dossier("vase") fails page.Damaged { .. }
 
   writer.delete("urn")
   writer.commit()
   expect pages_for_dossiers(writer.view()).has_all(vase)
-  expect writer.view().dossier("vase") fails page.Damaged { .. }
+  expect writer.dossier("vase") fails page.Damaged { .. }
 }

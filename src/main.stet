@@ -119,8 +119,9 @@ fn run(request: Command<cli.File>, paths: Paths) -> u8 {
       command.commit(edit writer, paths)
     }
     :read(item, offset, length, encoding) => {
-      reader = Reader.open(paths.store)
-      command.print_contents(reader.view(), item, offset, length, encoding)
+      var reader = Reader.open(paths.store)
+      dossier = reader.dossier(item)
+      command.print_contents(reader.file, dossier, offset, length, encoding)
     }
 
     // These print after they unlock the store, so that whoever reads them can go on to change it.
@@ -141,7 +142,9 @@ fn run(request: Command<cli.File>, paths: Paths) -> u8 {
 fn listing_of(path: Path) -> Text { command.listing(Reader.open(path).view()) }
 
 fn statistics_of(path: Path, item: Item) -> Text {
-  command.statistics(Reader.open(path).view(), item)
+  var reader = Reader.open(path)
+  dossier = reader.dossier(item)
+  command.statistics(reader.file, dossier)
 }
 
 fn name_damaged(found: audit.DamagedDossiers) {

@@ -67,7 +67,7 @@ fn Dossier.page_counts(self) -> audit.PageCounts {
 
 // Dossiers are too long to read whole, so this reads around both ends and every write ever made.
 fn agrees(view: View, model: Map<Text, Dossier>) -> Bool {
-  entries = view.catalog.entries(view.file)
+  entries = view.entries()
   if entries.map(entry => entry.0) != model.keys().sorted() { return false }
 
   for (name, actual) in entries {
@@ -291,9 +291,8 @@ fn check_history(steps: [Step]) {
 
     // A session's reads leave buckets in memory, which later steps mustn't put out of date.
     for item in Name.all[..serial % (Name.all.size + 1)] {
-      writer.keep_bucket_of(item.name)
-      view = writer.view()
-      expect view.catalog.find(view.file, item.name)?.size == model.pending.get(item.name)?.size
+      size = if writer.has(item.name) { some(Int(writer.dossier(item.name).size)) } else { none }
+      expect size == model.pending.get(item.name)?.size
     }
   }
 

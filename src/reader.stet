@@ -1,15 +1,14 @@
 // Reads a store. A command that changes nothing opens a Reader, and one that has a writer reads
-// through its Store. Either lends a View, so that the same code serves both.
+// through its Store. Either has `dossier`, to find one by name, and `view`, to go through them all.
 import bitset { BitSet }
 import io
 import ./blob { Blob }
 import ./catalog { Catalog, Item }
-import ./errors { Refusal }
 import ./last_commit { LastCommit }
 import ./page_contents { Pages }
 
 // Reads the last commit, and never writes to the file. Writers wait until it's dropped.
-pub type Reader { file: io.File, catalog: Catalog, page_map: Blob }
+pub type Reader { pub readonly file: io.File, catalog: Catalog, page_map: Blob }
 
 // Waits for its turn.
 pub fn Reader.open(path: Path) -> Reader {
@@ -18,16 +17,15 @@ pub fn Reader.open(path: Path) -> Reader {
   Reader { file, catalog, page_map }
 }
 
+pub fn Reader.dossier(edit self, item: Item) -> Blob { @catalog.dossier(@file, item) }
+
 pub fn Reader.view(self) -> View { View { file: @file, catalog: @catalog, page_map: @page_map } }
 
-// The last commit, with a writer's own changes since.
+// A whole store, borrowed from a Reader, or from a writer along with its changes.
 pub data View { file: read io.File, catalog: read Catalog, page_map: Blob }
 
-pub fn View.has(self, item: Item) -> Bool { @catalog.find(@file, item) is not none }
-
-pub fn View.dossier(self, item: Item) -> Blob {
-  @catalog.find(@file, item) else fail Refusal.missing(item)
-}
+// Every item's name and dossier, in order of name.
+pub fn View.entries(self) -> List<(Text, Blob)> { @catalog.entries(@file) }
 
 // The blobs that the catalog and the page map are saved in.
 pub fn View.bookkeeping(self) -> List<Blob> { @catalog.own_blobs() + [@page_map] }
@@ -42,7 +40,7 @@ pub fn View.reached_pages(self) -> BitSet {
     }
   }
 
-  blobs = @catalog.entries(@file).map(entry => entry.1) + @bookkeeping()
+  blobs = @entries().map(entry => entry.1) + @bookkeeping()
   var reached = BitSet.new()
   for done, blob in blobs {
     invariant every pages: Pages {

@@ -3,7 +3,6 @@
 import io
 import ./blob { Blob }
 import ./catalog { Catalog, Item }
-import ./errors { Refusal }
 import ./last_commit { LastCommit }
 
 pub type Shelf { by_file: Map<(Int, Int), Known> }  // by device and inode
@@ -29,7 +28,5 @@ pub fn Shelf.dossier(edit self, backup: LastCommit, item: Item) -> Blob {
     @by_file[key] = Known { stat, catalog: Catalog.load(backup.file, backup.catalog) }
   }
 
-  edit catalog = @by_file[key].catalog
-  catalog.keep_bucket_of(backup.file, item)
-  catalog.find(backup.file, item) else fail Refusal.missing(item)
+  @by_file[key].catalog.dossier(backup.file, item)
 }

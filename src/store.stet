@@ -110,8 +110,20 @@ fn Store.view_during_change(self) -> View {
   View { file: @pager.file, catalog: @catalog, page_map: @page_map.blob }
 }
 
-// Makes this item and its neighbors in the catalog quick for later views to find.
-pub fn Store.keep_bucket_of(edit self, item: Item) { @catalog.keep_bucket_of(@pager.file, item) }
+pub fn Store.has(edit self, item: Item) -> Bool {
+  require not @is_half_changed
+
+  @catalog.find(@pager.file, item) is not none
+}
+
+pub fn Store.dossier(edit self, item: Item) -> Blob {
+  require not @is_half_changed
+
+  @catalog.dossier(@pager.file, item)
+}
+
+// The file to read a dossier's pages from.
+pub fn Store.file(self) -> read io.File { @pager.file }
 
 // Whether the writer's file is this one, whatever it's called by now.
 pub fn Store.is_file(self, other: io.Stat) -> Bool { @pager.file.stat().is_same_file(other) }
@@ -140,7 +152,7 @@ pub fn Store.create(edit self, item: Item) {
 
   claim if succeeds { Catalog.put returned _ }
 
-  if @catalog.find(@pager.file, item) is not none { fail Refusal.exists(item) }
+  if @has(item) { fail Refusal.exists(item) }
   @catalog.put(@pager.file, item, Blob {})
 }
 
@@ -163,7 +175,7 @@ pub fn Store.write(edit self, item: Item, at: Offset, data: [u8]) {
   }
 
   if data.size > Int.max_value() - at { fail Refusal.too_long }
-  current = @view().dossier(item)
+  current = @dossier(item)
   @change(item, current, (edit dossier, edit pager) => dossier.write(edit pager, at, data))
 }
 
@@ -183,7 +195,7 @@ pub fn Store.shorten(edit self, item: Item, size: Offset) {
       }
   }
 
-  current = @view().dossier(item)
+  current = @dossier(item)
   if size > current.size { fail Refusal.would_grow(item, current.size) }
   @change(item, current, (edit dossier, edit pager) => dossier.shorten(edit pager, size))
 }
@@ -203,7 +215,7 @@ pub fn Store.extend(edit self, item: Item, size: Offset) {
       }
   }
 
-  current = @view().dossier(item)
+  current = @dossier(item)
   if size < current.size { fail Refusal.would_shrink(item, current.size) }
   @change(item, current, (edit dossier, edit pager) => dossier.extend(edit pager, size))
 }
@@ -230,7 +242,7 @@ pub fn Store.copy_in(edit self, item: Item, source: io.File, original: Blob) {
   // One that fails partway can't be committed.
   claim if Blob.copy_to called { @is_half_changed == fails }
 
-  if @view().has(item) { fail Refusal.exists(item) }
+  if @has(item) { fail Refusal.exists(item) }
   @change(item, Blob {}, (edit dossier, edit pager) => {
     dossier = original.copy_to(source, edit pager) catch Damaged(damage) {
       fail SourceDamaged { damage }
@@ -276,7 +288,7 @@ pub fn Store.delete(edit self, item: Item) {
     every View.reached_pages returned reached { reached.has_all(@pager.space.used) }
   }
 
-  dossier = @view().dossier(item)
+  dossier = @dossier(item)
   @is_half_changed = true
   is_complete = dossier.discard(edit @pager)
   @catalog.remove(@pager.file, item)
@@ -320,15 +332,15 @@ pub fn Store.rename(edit self, item: Item, new: Item, replace: Bool) {
 
   // One that's refused changes nothing, and one that fails partway can't be committed.
   claim if fails Refusal(_) {
-    identical(@catalog, old @catalog)
+    @catalog.is_unchanged_from(old @catalog)
       and identical(@pager.space, (old @pager).space)
       and not @is_half_changed
   }
 
   claim if Blob.discard called or Catalog.put called { @is_half_changed == fails }
 
-  dossier = @view().dossier(item)
-  is_taken = @view().has(new)
+  dossier = @dossier(item)
+  is_taken = @has(new)
   if is_taken and not replace { fail Refusal.exists(new) }
   if new == item { fail Refusal.replaces_itself(item) }
 

@@ -15,13 +15,13 @@ fn store_with_vase() -> Store {
   store
 }
 
-fn Store.text_of(self, item: Item) -> Text {
-  @view().dossier(item).read_all(@pager.file).utf8_lossy()
+fn Store.text_of(edit self, item: Item) -> Text {
+  @dossier(item).read_all(@pager.file).utf8_lossy()
 }
 
 fn committed_text_of(item: Item) -> Text {
-  reader = Reader.open("store")
-  reader.view().dossier(item).read_all(reader.view().file).utf8_lossy()
+  var reader = Reader.open("store")
+  reader.dossier(item).read_all(reader.file).utf8_lossy()
 }
 
 test "a writer sees its own changes, and they vanish unless it commits" {
@@ -109,7 +109,8 @@ test "a header whose record can't be read is reported, and the file keeps its pa
 // These commit the mistakes that a faulty engine would make.
 test "an audit finds a page that's free too early" {
   var store = store_with_vase()
-  store.pager.release(store.view().dossier("vase").first_page)
+  vase = store.dossier("vase")
+  store.pager.release(vase.first_page)
   expect audit_after_commit(store) fails Damaged { problem: "a page in use is marked as free" }
 }
 
@@ -121,7 +122,8 @@ test "an audit finds a page that has leaked" {
 
 test "an audit finds a page that two dossiers share" {
   var store = store_with_vase()
-  store.catalog.put(store.pager.file, "urn", store.view().dossier("vase"))
+  vase = store.dossier("vase")
+  store.catalog.put(store.pager.file, "urn", vase)
   expect audit_after_commit(store) fails Damaged { problem: "page 2 has two owners" }
 }
 
@@ -131,7 +133,7 @@ test "an audit finds a byte that was left past a dossier's end" {
   // Each of these sizes has as many levels of index as the one after it.
   stray_at = each(4, 4095, 4096 + 7, 4096 + (1 << 20) - 1, 4096 + (1 << 20) + 9000, 1 << 61)
   store.write("vase", stray_at, "!")
-  whole = store.view().dossier("vase")
+  whole = store.dossier("vase")
   store.catalog.put(store.pager.file, "vase", Blob { ..whole, size: stray_at })
   expect audit_after_commit(store) fails Damaged {
     problem: "there are stray bytes past the end of vase",
@@ -141,7 +143,7 @@ test "an audit finds a byte that was left past a dossier's end" {
 test "an audit finds a page that was left past a dossier's end" {
   var store = store_with_vase()
   store.write("vase", 4096 + (1 << 20) + each(4096, 8192, 1 << 20, (1 << 28) - (1 << 20) - 1), "!")
-  whole = store.view().dossier("vase")
+  whole = store.dossier("vase")
   size = 4096 + (1 << 20) + each(1, 4096)
   store.catalog.put(store.pager.file, "vase", Blob { ..whole, size })
   expect audit_after_commit(store) fails Damaged {
@@ -194,8 +196,8 @@ fn store_whose_map(change: MapChange) -> Store {
 
 // The size of the page map, and all that the dossiers hold.
 fn summary(view: View) -> (Int, List<(Text, Text)>) {
-  texts = view.catalog.entries(view.file)
-    .map(((item, dossier)) => { (item, dossier.read_all(view.file).utf8_lossy()) })
+  texts =
+    view.entries().map(((item, dossier)) => { (item, dossier.read_all(view.file).utf8_lossy()) })
 
   (view.page_map.size, texts)
 }

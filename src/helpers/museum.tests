@@ -32,15 +32,15 @@ pub const museum_reads: List<Text> = [
 
 test "the museum's pages are where the layout says" with scenarios {
   with_museum(() => main_host().run_function(() => {
-    reader = Reader.open("museum")
+    var reader = Reader.open("museum")
     view = reader.view()
     expect view.file.size() == layout.page_count * page_size
     expect view.bookkeeping().filter_map(blob => Int(try blob.first_page?.number))
       == layout.catalog_pages + [layout.page_map]
 
     for (item, pages) in [("urn", layout.urn_pages), ("vase", layout.vase_pages)] {
-      dossier = view.dossier(item)
-      expect dossier.page_numbers(view.file).list() == pages
+      dossier = reader.dossier(item)
+      expect dossier.page_numbers(reader.file).list() == pages
       expect dossier.first_page?.number == pages[0] and dossier.overflow_root?.number == pages[2]
     }
   }))
