@@ -3,7 +3,8 @@ import bitset { BitSet }
 import io
 import shlex
 import ./blob { Blob }
-import ./page { Damaged, Unreadable, header_pages, page_size }
+import ./flaws { Findings, Flaw, FlawsFound }
+import ./page { Damaged, header_pages, page_size }
 import ./page_map { PageMap }
 import ./reader { Reader }
 
@@ -18,36 +19,6 @@ pub data Report {
   pages: PageCounts,       // the dossiers' pages
   bookkeeping_pages: Int,  // the headers, the catalog and the page map
   free_pages: Int,
-}
-
-pub table Flaw | wording: Str {
-  damaged      | "is damaged"
-  unreadable   | "can't be read"
-}
-
-// These items' dossiers have flaws, and so may the rest of the store.
-pub data DamagedDossiers {
-  items: Map<Text, Flaw>,
-  is_catalog_damaged: Bool = false,
-  other_failure: Text? = none,
-}
-
-pub fn DamagedDossiers.is_empty(self) -> Bool {
-  @items.is_empty() and not @is_catalog_damaged and @other_failure is none
-}
-
-// One line for each dossier, in order of name, and then one for each other thing that's wrong.
-pub fn DamagedDossiers.lines(self) -> List<Text> {
-  var lines = @items.keys()
-    .sorted()
-    .map(item => { "the dossier for {shlex.quote(item)} {@items[item].wording}" })
-
-  if @is_catalog_damaged {
-    lines.push("part of the catalog is damaged, so dossiers may be missing")
-  }
-
-  if @other_failure is some(failure) { lines.push(failure) }
-  lines
 }
 
 pub fn count_pages(file: io.File, blobs: [Blob]) -> PageCounts {
@@ -65,13 +36,13 @@ pub fn check_store(path: Path) -> Report {
   var survey = Survey {}, hurt = Map<Text, Flaw>()
   for (item, dossier) in entries {
     // A page may fail on any read, so all of a dossier's are made here, where it can be named.
-    flaw = flaw_met_by(() => survey.add(view.file, dossier, shlex.quote(item)))
+    flaw = flaws.met_by(() => survey.add(view.file, dossier, shlex.quote(item)))
     if flaw is some(found) { hurt[item] = found }
   }
 
   if not hurt.is_empty() {
-    var found = DamagedDossiers { items: hurt }
-    read_every_page(view.file, view.page_map) catch e { found.other_failure = "{e}" }
+    var found = FlawsFound { findings: Findings { dossiers: hurt } }
+    read_every_page(view.file, view.page_map) catch e { found.later_failure = "{e}" }
     fail found
   }
 
@@ -118,19 +89,7 @@ fn Survey.add(edit self, file: io.File, blob: Blob, name: Str) {
 }
 
 pub fn find_flaw(file: io.File, blob: Blob) -> Flaw? {
-  flaw_met_by(() => read_every_page(file, blob))
-}
-
-fn flaw_met_by(read: fn() fails Damaged | Unreadable | io.Error) -> Flaw? {
-  read() catch e {
-    match e {
-      Damaged(_) => return :damaged
-      Unreadable(_) => return :unreadable
-      io.Error(failure) => fail failure
-    }
-  }
-
-  none
+  flaws.met_by(() => read_every_page(file, blob))
 }
 
 fn read_every_page(file: io.File, blob: Blob) {

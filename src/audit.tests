@@ -43,7 +43,7 @@ fn finding() -> Finding {
   _ = check_store("store") catch e {
     match e {
       Damaged(_) => return :store_damaged
-      DamagedDossiers(found) if found.items == Map.of_pairs([("vase", Flaw.damaged)]) =>
+      FlawsFound(found) if found.findings.lines() == ["the dossier for vase is damaged"] =>
         return :vase_damaged
       else => fail e
     }

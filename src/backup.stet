@@ -2,16 +2,17 @@
 // has no free pages, and no trace of what was deleted.
 import file_details
 import io
-import ./audit { DamagedDossiers, PageCounts }
+import ./audit { PageCounts }
 import ./blob { Blob }
 import ./catalog { Catalog }
 import ./draft
 import ./errors { SourceDamaged }
+import ./flaws { Findings, Flaw, FlawsFound }
 import ./page { Unreadable }
 import ./reader { Reader }
 import ./store { Store }
 
-pub data Report { dossiers: Int, pages: PageCounts, left_out: DamagedDossiers }
+pub data Report { dossiers: Int, pages: PageCounts, left_out: Findings }
 
 pub fn make(from: Path, to: Path, skip_damaged: Bool) -> Report {
   // Each dossier that the catalog gave was passed on to be copied, or is reported as left out.
@@ -19,7 +20,7 @@ pub fn make(from: Path, to: Path, skip_damaged: Bool) -> Report {
     last Catalog.salvage returned salvaged
       and last save_copy(_, copied, _) returned _
       and result.left_out.is_catalog_damaged == (salvaged.1 is not none)
-      and every entry in salvaged.0 { copied.has(entry) or result.left_out.items.has(entry.0) }
+      and every entry in salvaged.0 { copied.has(entry) or result.left_out.dossiers.has(entry.0) }
   }
 
   claim if succeeds and not skip_damaged { result.left_out.is_empty() }
@@ -28,24 +29,24 @@ pub fn make(from: Path, to: Path, skip_damaged: Bool) -> Report {
   view = reader.view()
   if io.exists(to) { fail io.error(to, :exists) }  // This is only to fail before the long part.
 
-  (entries, catalog_damage) = view.catalog.salvage(view.file)
-  if not skip_damaged and catalog_damage is some(damage) { fail damage }
+  (entries, catalog_flaw) = view.catalog.salvage(view.file)
+  if not skip_damaged and catalog_flaw is some(flaw) { fail flaw.as_damage() }
 
-  var left_out = DamagedDossiers { items: Map(), is_catalog_damaged: catalog_damage is not none }
+  var left_out = Findings { is_catalog_damaged: catalog_flaw is not none }
   loop {
     // Flaws are found first, so that no page of a dossier that's left out ever reaches the copy.
-    sound = sift(view.file, entries, edit left_out.items)
-    if not skip_damaged and not left_out.is_empty() { fail left_out }
+    sound = sift(view.file, entries, edit left_out.dossiers)
+    if not skip_damaged and not left_out.is_empty() { fail FlawsFound { findings: left_out } }
 
     pages = save_copy(view.file, sound, to) catch e {
       if e is LateFlaw(late) {
-        left_out.items[late.item] = late.flaw
+        left_out.dossiers[late.item] = late.flaw
         continue
       }
 
       // The copy may have its name by now, so what it lacks still has to be told.
       if left_out.is_empty() { fail e }
-      fail DamagedDossiers { ..left_out, other_failure: "{e}" }
+      fail FlawsFound { findings: left_out, later_failure: "{e}" }
     }
 
     return Report { dossiers: sound.size, pages, left_out }
@@ -56,7 +57,7 @@ pub fn make(from: Path, to: Path, skip_damaged: Bool) -> Report {
 fn sift(
   file: io.File,
   entries: [(Text, Blob)],
-  edit flawed: Map<Text, audit.Flaw>,
+  edit flawed: Map<Text, Flaw>,
 ) -> List<(Text, Blob)> {
   claim if succeeds {
     every entry in entries { result.has(entry) or flawed.has(entry.0) }
@@ -80,18 +81,16 @@ fn save_copy(source: io.File, entries: [(Text, Blob)], to: Path) -> PageCounts {
 }
 
 // A weak sector can fail once its dossier has been found sound. The copy then has to start again.
-data LateFlaw { item: Text, flaw: audit.Flaw }
+data LateFlaw { item: Text, flaw: Flaw }
 
 fn fill(take file: io.File, source: io.File, entries: [(Text, Blob)]) -> PageCounts {
   var writer = Store.in_empty_file(file)
   for (item, dossier) in entries {
-    writer.copy_in(item, source, dossier) catch e {
-      match e {
-        SourceDamaged(_) => fail LateFlaw { item, flaw: :damaged }
-        Unreadable(_) => fail LateFlaw { item, flaw: :unreadable }
-        else => fail e
-      }
-    }
+    met = flaws.met_by(() => {
+      writer.copy_in(item, source, dossier) catch SourceDamaged(found) { fail found.damage }
+    })
+
+    if met is some(flaw) { fail LateFlaw { item, flaw } }
   }
 
   writer.commit()

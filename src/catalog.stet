@@ -5,6 +5,7 @@ import io
 import xxh
 import ./blob { Blob }
 import ./errors { Refusal }
+import ./flaws { Flaw }
 import ./page { Damaged, Unreadable }
 import ./pager { Pager }
 
@@ -70,32 +71,28 @@ fn Catalog.bucket(edit self, file: io.File, number: u8) -> edit Bucket
 
 // Every item's name and dossier, in order of name.
 pub fn Catalog.entries(self, file: io.File) -> List<(Text, Blob)> {
-  var found = List<(Text, Blob)>()
-  for number in u8(0)..=u8.max_value() { @add_entries(file, number, edit found) }
-  found.sort_by(entry => entry.0[..])
-  found
+  from_each_bucket((number, edit found) => @add_entries(file, number, edit found))
 }
 
-// The entries that `find` can still give, and what's wrong with the first bucket that it can't
-// read.
-pub fn Catalog.salvage(self, file: io.File) -> (List<(Text, Blob)>, Damaged?) {
+// The entries of the buckets that can be read, and the flaw of the first that can't.
+pub fn Catalog.salvage(self, file: io.File) -> (List<(Text, Blob)>, Flaw?) {
   claim if succeeds { (result.1 is none) == Catalog.load_bucket never failed }
 
-  var found = List<(Text, Blob)>(), first_damage: Damaged? = none
-  for number in u8(0)..=u8.max_value() {
-    @add_entries(file, number, edit found) catch e {
-      damage = match e {
-        Damaged(damage) => damage
-        Unreadable(bad_page) => bad_page.as_damage()
-        else => fail e
-      }
+  var first_flaw: Flaw? = none
+  entries = from_each_bucket((number, edit found) => {
+    flaw = flaws.met_by(() => @add_entries(file, number, edit found))
+    first_flaw = first_flaw else flaw
+  })
 
-      first_damage = first_damage else damage
-    }
-  }
+  (entries, first_flaw)
+}
 
+// Sorts by name all that `add` gives, when it's called with each bucket's number.
+fn from_each_bucket<E>(add: fn(u8, edit List<(Text, Blob)>) fails E) -> List<(Text, Blob)> {
+  var found = List<(Text, Blob)>()
+  for number in u8(0)..=u8.max_value() { add(number, edit found) }
   found.sort_by(entry => entry.0[..])
-  (found, first_damage)
+  found
 }
 
 // A listing goes to the disk for each saved bucket, even one that's in memory, so that it meets any

@@ -4,6 +4,7 @@ import io
 import random
 import system { FakeDisk }
 import ./audit
+import ./flaws { FlawsFound }
 import ./helpers/engine { Damage }
 import ./page { page_size }
 import ./page_map { PageMap }
@@ -83,16 +84,14 @@ fn contents_of(pages: BitSet) -> List<List<u8>> {
 
 fn expect_check_to_name_damaged(dossiers: Map<Text, Known>) {
   items = dossiers.keys().filter(item => not dossiers[item].damaged.is_empty()).sorted()
-  if items.is_empty() {
-    expect audit.check_store("store").dossiers == dossiers.size
-  } else {
-    damaged = Map.of(items, item => (item, audit.Flaw.damaged))
-    expect audit.check_store("store") fails audit.DamagedDossiers {
-      items: damaged,
-      is_catalog_damaged: false,
-      other_failure: none,
-    }
+  report = audit.check_store("store") catch FlawsFound(FlawsFound { findings, later_failure }) {
+    expect not items.is_empty() and findings.dossiers.keys().sorted() == items
+    expect findings.dossiers.all((_, flaw) => flaw is :damaged(_))
+    expect not findings.is_catalog_damaged and later_failure is none
+    return
   }
+
+  expect items.is_empty() and report.dossiers == dossiers.size
 }
 
 test "damaged dossiers are deleted in any order, and free their own pages and no others" {

@@ -7,6 +7,7 @@ import ./blob { Blob }
 import ./catalog { Catalog, Item }
 import ./command { Command, Paths }
 import ./draft
+import ./flaws { FlawsFound }
 import ./header
 import ./page_contents { Pages }
 import ./pager { Pager }
@@ -99,8 +100,8 @@ fn run(request: Command<cli.File>, paths: Paths) -> u8 {
   // A backup that left anything out says so, and exits with 1.
   claim if succeeds {
     after backup.make returned report {
-      (report.left_out.items.is_empty() and not report.left_out.is_catalog_damaged)
-        or (result == 1 and any name_damaged(named) returned _ { named == report.left_out })
+      (report.left_out.dossiers.is_empty() and not report.left_out.is_catalog_damaged)
+        or (result == 1 and any print_findings(named) returned _ { named == report.left_out })
     }
   }
 
@@ -130,7 +131,7 @@ fn run(request: Command<cli.File>, paths: Paths) -> u8 {
     :check => io.write_stdout(command.describe_report(audit.check_store(paths.store)))
     :backup(destination) => {
       report = backup.make(paths.store, destination.to.path(), destination.skip_damaged)
-      name_damaged(report.left_out)
+      print_findings(report.left_out)
       io.write_stdout(command.describe_backup(report))
       if not report.left_out.is_empty() { return 1 }
     }
@@ -147,9 +148,11 @@ fn statistics_of(path: Path, item: Item) -> Text {
   command.statistics(reader.file, dossier)
 }
 
-fn name_damaged(found: audit.DamagedDossiers) {
-  for line in found.lines() { io.print_error("dossiers: {line}") }  // A log cuts long names.
+fn print_findings(findings: flaws.Findings) {
+  for line in findings.lines() { print_problem(line) }
 }
+
+fn print_problem(line: Str) { io.print_error("dossiers: {line}") }  // A log cuts long names.
 
 // cli says of any list that it can be repeated, but a write's sources can't be.
 fn print_help(request: cli.Error) {
@@ -166,8 +169,9 @@ fn main() -> u8 {
   paths = Paths { store: options.store.path(), files: options.files?.path() else "." }
   run(options.command, paths) catch e {
     match e {
-      audit.DamagedDossiers(found) => {
-        name_damaged(found)
+      FlawsFound(found) => {
+        print_findings(found.findings)
+        if found.later_failure is some(message) { print_problem(message) }
         return 1
       }
       else => return io.report(1, "dossiers: {system.unquoted_line("{e}")}")
