@@ -32,56 +32,51 @@ pub fn make(from: Path, to: Path, skip_damaged: Bool) -> Report {
   (entries, catalog_flaw) = view.catalog.salvage(view.file)
   if not skip_damaged and catalog_flaw is some(flaw) { fail flaw.as_damage() }
 
-  var left_out = Findings { is_catalog_damaged: catalog_flaw is not none }
+  left_out = Findings { is_catalog_damaged: catalog_flaw is not none }
+  copy_sound_dossiers(view.file, entries, to, skip_damaged, left_out)
+}
+
+// A weak sector can fail once its dossier has been found sound. The copy then has to start again.
+data LateFlaw { item: Text, flaw: Flaw }
+
+fn copy_sound_dossiers(
+  source: io.File,
+  entries: [(Text, Blob)],
+  to: Path,
+  skip_damaged: Bool,
+  take left_out: Findings,
+) -> Report {
   loop {
     // Flaws are found first, so that no page of a dossier that's left out ever reaches the copy.
-    sound = sift(view.file, entries, edit left_out.dossiers)
+    sound = audit.sift(source, entries, edit left_out.dossiers)
     if not skip_damaged and not left_out.is_empty() { fail FlawsFound { findings: left_out } }
 
-    pages = save_copy(view.file, sound, to) catch e {
-      if e is LateFlaw(late) {
-        left_out.dossiers[late.item] = late.flaw
-        continue
-      }
-
-      // The copy may have its name by now, so what it lacks still has to be told.
-      if left_out.is_empty() { fail e }
-      fail FlawsFound { findings: left_out, later_failure: "{e}" }
+    pages = save_or_explain(source, sound, to, left_out) catch LateFlaw(late) {
+      left_out.dossiers[late.item] = late.flaw
+      continue
     }
 
     return Report { dossiers: sound.size, pages, left_out }
   }
 }
 
-// Returns the entries whose dossiers are sound, and adds the others to `flawed`.
-fn sift(
-  file: io.File,
+// The copy may have its name by the time this fails, so the failure still says what was left out.
+fn save_or_explain(
+  source: io.File,
   entries: [(Text, Blob)],
-  edit flawed: Map<Text, Flaw>,
-) -> List<(Text, Blob)> {
-  claim if succeeds {
-    every entry in entries { result.has(entry) or flawed.has(entry.0) }
+  to: Path,
+  left_out: Findings,
+) -> PageCounts {
+  save_copy(source, entries, to) catch e {
+    if e is LateFlaw(_) or left_out.is_empty() { fail e }
+    fail FlawsFound { findings: left_out, later_failure: "{e}" }
   }
-
-  var sound = List<(Text, Blob)>()
-  for (item, dossier) in entries {
-    if flawed.has(item) { continue }
-    match audit.find_flaw(file, dossier) {
-      none => sound.push((item, dossier))
-      some(flaw) => flawed[item] = flaw
-    }
-  }
-
-  sound
 }
 
 fn save_copy(source: io.File, entries: [(Text, Blob)], to: Path) -> PageCounts {
   mode = mode_of_copy(file_details.metadata_of(source).mode)
   draft.save_new(to, mode, (take file) => fill(file, source, entries))
 }
-
-// A weak sector can fail once its dossier has been found sound. The copy then has to start again.
-data LateFlaw { item: Text, flaw: Flaw }
 
 fn fill(take file: io.File, source: io.File, entries: [(Text, Blob)]) -> PageCounts {
   var writer = Store.in_empty_file(file)

@@ -41,10 +41,8 @@ pub fn Findings.is_empty(self) -> Bool { @dossiers.is_empty() and not @is_catalo
 
 // One line for each dossier, in order of name, and then one for the catalog.
 pub fn Findings.lines(self) -> List<Text> {
-  var lines = @dossiers.keys().sorted().map(item => {
-    "the dossier for {shlex.quote(item)} {@dossiers[item].wording()}"
-  })
-
+  items = @dossiers.keys().sorted()
+  var lines = items.map(item => "the dossier for {shlex.quote(item)} {@dossiers[item].wording()}")
   if @is_catalog_damaged {
     lines.push("part of the catalog is damaged, so dossiers may be missing")
   }
