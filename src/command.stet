@@ -9,10 +9,10 @@ import ./audit
 import ./backup
 import ./blob { Blob, levels_for }
 import ./catalog { Item }
+import ./cut_short
 import ./errors { Moved, Refusal, SourceDamaged }
 import ./index { Offset }
 import ./last_commit { LastCommit }
-import ./page { Damaged }
 import ./reader { View }
 import ./shelf { Shelf }
 import ./store { Store }
@@ -83,8 +83,11 @@ pub fn perform<Place>(
   claim Store.commit never called
   claim never uses io.Reader.fill except [write_file]
 
-  // Only a deletion can mend a file that has lost its end, by freeing the pages that were there.
-  if not may_delete(command) { refuse_if_cut_short(writer) }
+  // Nothing but a deletion succeeds in a file that's still cut short, and nothing is copied to one.
+  claim if succeeds and command is not :delete(_) { last Store.is_cut_short returned false }
+  claim before Store.copy_in(_, _, _, _) { last Store.is_cut_short returned false }
+
+  cut_short.refuse_unless_it_may_mend(writer, command)
 
   match command {
     :create(item) => writer.create(item)
@@ -94,7 +97,7 @@ pub fn perform<Place>(
     :delete(item) => writer.delete(item)
     :rename(item, new, renaming) => {
       writer.rename(item, new, renaming.replace)
-      refuse_if_cut_short(writer)
+      cut_short.refuse_unless_mended(writer)
     }
     :restore(item, restoration) => restore(edit writer, edit shelf, item, restoration, paths)
     :read(item, offset, length, encoding) => {
@@ -109,19 +112,6 @@ pub fn perform<Place>(
     :init | :check | :backup(_) | :session =>
       fail error.other("that command can't run in a session")
   }
-}
-
-fn may_delete<Place>(command: Command<Place>) -> Bool {
-  match command {
-    :delete(_) => true
-    :rename(_, _, renaming) => renaming.replace
-    :restore(_, restoration) => restoration.replace
-    else => false
-  }
-}
-
-fn refuse_if_cut_short(writer: Store) {
-  if writer.is_cut_short() { fail Damaged { problem: "the file has been cut short" } }
 }
 
 pub fn commit(edit writer: Store, paths: Paths) {
@@ -218,7 +208,7 @@ fn restore(
 
   original = shelf.dossier(backup, item) catch e { fail BadBackup { name, problem: "{e}" } }
   if has_dossier { writer.delete(item) }
-  refuse_if_cut_short(writer)
+  cut_short.refuse_unless_mended(writer)
   writer.copy_in(item, backup.file, original) catch SourceDamaged(found) {
     fail BadBackup { name, problem: "{found}" }
   }
