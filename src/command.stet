@@ -3,17 +3,16 @@ import cli
 import codec
 import error
 import io
-import shlex
 import system
 import ./audit
 import ./backup
 import ./blob { Blob, levels_for }
 import ./catalog { Item }
 import ./cut_short
-import ./errors { Moved, Refusal, SourceDamaged }
+import ./errors { Moved }
 import ./index { Offset }
-import ./last_commit { LastCommit }
 import ./reader { View }
+import ./restore
 import ./shelf { Shelf }
 import ./store { Store }
 
@@ -99,7 +98,10 @@ pub fn perform<Place>(
       writer.rename(item, new, renaming.replace)
       cut_short.refuse_unless_mended(writer)
     }
-    :restore(item, restoration) => restore(edit writer, edit shelf, item, restoration, paths)
+    :restore(item, Restoration { from, replace }) => {
+      source = restore.Backup { name: from, path: source_path("--from", from, paths) }
+      restore.run(edit writer, edit shelf, item, source, replace)
+    }
     :read(item, offset, length, encoding) => {
       dossier = writer.dossier(item)
       print_contents(writer.file(), dossier, offset, length, encoding)
@@ -176,48 +178,6 @@ fn write_file(edit writer: Store, item: Item, offset: Offset, path: Path) {
     input.skip(size)
     at += size
   }
-}
-
-// If this fails, a deletion may be pending, so the writer has to be dropped with no commit.
-fn restore(
-  edit writer: Store,
-  edit shelf: Shelf,
-  item: Item,
-  restoration: Restoration,
-  paths: Paths,
-) {
-  name = restoration.from
-  path = source_path("--from", name, paths)
-
-  // If the store only takes that name after this, the writer's own lock keeps the reader out.
-  if io.stat(path) is some(found) and writer.is_file(found) {
-    fail error.other("--from is the store itself")
-  }
-
-  has_dossier = writer.has(item)
-  if has_dossier and not restoration.replace { fail Refusal.exists(item) }
-
-  // If this waited, two stores that were restoring from each other would both wait for ever.
-  backup = LastCommit.open(path, 0s) catch e {
-    is_busy = e is io.Error { reason: :busy, .. }
-    fail BadBackup {
-      name,
-      problem: if is_busy { "it's busy, as a writer has it open" } else { "{e}" },
-    }
-  }
-
-  original = shelf.dossier(backup, item) catch e { fail BadBackup { name, problem: "{e}" } }
-  if has_dossier { writer.delete(item) }
-  cut_short.refuse_unless_mended(writer)
-  writer.copy_in(item, backup.file, original) catch SourceDamaged(found) {
-    fail BadBackup { name, problem: "{found}" }
-  }
-}
-
-data BadBackup { name: Text, problem: Text }
-
-BadBackup is Shown {
-  fn text(self) -> Text { "can't restore from {shlex.quote(@name)}: {@problem}" }
 }
 
 // Prints whatever part of the range lies inside the dossier.

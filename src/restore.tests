@@ -1,6 +1,5 @@
 // These tests run the real main, and restore dossiers from one store to another.
 import file_details
-import io
 import server/scenarios {
   CommandResult, becomes_true, check_all_or_nothing, check_concurrent, main_host, run_command,
   start_command, write_file,

@@ -1,5 +1,5 @@
 // Keeps what a session has read of its backups' catalogs, so that each restore needn't read it
-// again. No backup is held open.
+// again. It holds no backup open itself.
 import io
 import ./blob { Blob }
 import ./catalog { Catalog, Item }
@@ -11,8 +11,24 @@ data Known { stat: io.Stat, catalog: Catalog }
 
 pub fn Shelf.new() -> Shelf { Shelf { by_file: Map() } }
 
-// Finds an item's dossier in a backup that has just been opened.
-pub fn Shelf.dossier(edit self, backup: LastCommit, item: Item) -> Blob {
+// A dossier in a backup, whose writers wait until this is dropped.
+pub data Original { file: io.File, dossier: Blob }
+
+data Busy {}
+
+Busy is Shown {
+  fn text(self) -> Text { "it's busy, as a writer has it open" }
+}
+
+// Opens a backup, and finds an item's dossier in it.
+pub fn Shelf.fetch(edit self, path: Path, item: Item) -> Original {
+  // If this waited, two stores that were restoring from each other would both wait for ever.
+  backup = LastCommit.open(path, 0s) catch io.Error { reason: :busy, .. } { fail Busy {} }
+  dossier = @dossier(backup, item)
+  Original { file: backup.file, dossier }
+}
+
+fn Shelf.dossier(edit self, backup: LastCommit, item: Item) -> Blob {
   // The catalog that's searched is the one that the backup has now. Its blob has the checksums that
   // lead to all of it, so that's enough, even if the file's time didn't change.
   claim before Catalog.find(searched, _, sought) {
